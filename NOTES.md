@@ -1,0 +1,14 @@
+# Notes
+
+## Open questions about the spec
+- **When does a checkpoint's death count?** The spec says only that checkpoints clear weak references and deliver notices. Here an object dies at the first checkpoint at which no chain of strong links leads to it from a root. A weak read before then brings it back.
+- **What does a notice carry?** The spec doesn't say. Here it's a number that the script chose, and never an object, so a notice can't revive anything.
+- **What is enough memory?** Here it's room for the objects that a script could still observe, and for the one being allocated. The collector's own tables are on top of that.
+
+## Rules that must always hold
+1. Given the same calls, every console that has enough memory gets the same answers: the same weak reads, and the same notices in the same order.
+2. Only a checkpoint clears a weak reference or delivers a notice. Running short of memory never does.
+3. No collection loses or changes anything that a script could still read, even through a chain of weak references.
+4. A checkpoint clears every weak reference to a dead object and none to a live one, and each watch on a dead object gets exactly one notice.
+5. Ordinary garbage never makes a console run out of memory, however long it is until the next checkpoint.
+6. Consoles that were given the same calls have the same checksum, wherever their objects lie and whenever they collected. A difference that a script could read changes it.
