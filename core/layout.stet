@@ -1,0 +1,24 @@
+// How an object lies in memory, which is a row of 64-bit words: a header, then a word for each of
+// its links, and then a word for each of its numbers. A word of zeros is an empty link or the
+// number 0, so a new object only needs its header written.
+
+// The position of a word. An object's address is that of its header.
+pub type Address = u32
+
+// No object starts at word 0, so that address stands for "no object".
+pub const nowhere: Address = 0
+pub const first_address: Address = 1
+
+pub data Shape { links: u32, numbers: u32 }
+
+pub fn Shape.header(self) -> u64 {
+  claim Shape.of_header(result) == self
+
+  u64(@links) | (u64(@numbers) << 32)
+}
+
+pub fn Shape.of_header(header: u64) -> Shape {
+  Shape { links: u32.wrap(header), numbers: u32(header >> 32) }
+}
+
+pub fn Shape.words(self) -> Int { 1 + Int(@links) + Int(@numbers) }

@@ -1,0 +1,54 @@
+// The table of the objects that the host program holds.
+//
+// The host never sees an address. If it could keep one without telling the collector, then using it
+// later would work on a console that hadn't collected yet, and go wrong on one that had.
+import ./layout { Address, nowhere }
+
+// Keeps one object alive until it's released. The same calls give equal Roots on every console.
+// Nothing ties a Root to one heap, so use it only with the heap that it came from, or a copy.
+pub type Root { index: u32, serial: Int }
+
+Root is Equal
+
+// The Root was used after its release.
+pub data Released {}
+
+Released is Shown {
+  fn text(self) -> Text { "the root has been released" }
+}
+
+// Entries are reused and serials aren't, which is how a released Root is recognized.
+type Entry { serial: Int, address: Address }
+
+const vacant_serial = 0
+
+pub type Roots { entries: List<Entry>, vacant: List<u32>, last_serial: Int }
+
+pub fn Roots.new() -> Roots {
+  Roots { entries: [], vacant: [], last_serial: vacant_serial }
+}
+
+pub fn Roots.add(edit self, address: Address) -> Root {
+  index = @vacant.pop() else { @add_entry() }
+  @last_serial += 1
+  @entries[index] = Entry { serial: @last_serial, address }
+  Root { index, serial: @last_serial }
+}
+
+fn Roots.add_entry(edit self) -> u32 {
+  index = u32.of(@entries.size) else panic("a heap has at most 2^32 roots at once")
+  @entries.push(Entry { serial: vacant_serial, address: nowhere })
+  index
+}
+
+pub fn Roots.address_of(self, root: Root) -> Address fails Released {
+  entry = @entries.get(root.index) else fail Released {}
+  if entry.serial != root.serial { fail Released {} }
+  entry.address
+}
+
+pub fn Roots.release(edit self, root: Root) fails Released {
+  _ = @address_of(root)
+  @entries[root.index] = Entry { serial: vacant_serial, address: nowhere }
+  @vacant.push(root.index)
+}
