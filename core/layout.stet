@@ -22,3 +22,12 @@ pub fn Shape.of_header(header: u64) -> Shape {
 }
 
 pub fn Shape.words(self) -> Int { 1 + Int(@links) + Int(@numbers) }
+
+// A link's word has its target's address, above two bits that are kept for flags.
+pub fn strong_link(target: Address) -> u64 {
+  claim target_of(result) == target
+
+  u64(target) << 2
+}
+
+pub fn target_of(link: u64) -> Address { u32.wrap(link >> 2) }
