@@ -3,9 +3,10 @@
 
 pub module
 
-import ./core/layout { Address, Shape, nowhere, strong_link }
+import ./core/layout { Address, Shape, first_address, nowhere, strong_link }
 import ./core/roots { Roots }
 import ./core/space { Space }
+import ./core/tracer { Tracer }
 
 pub type Root = roots.Root
 pub type Released = roots.Released
@@ -25,17 +26,24 @@ OutOfMemory is Shown {
   fn text(self) -> Text { "the script heap is out of memory" }
 }
 
-pub type ScriptHeap { space: Space, roots: Roots }
+pub type ScriptHeap { space: Space, roots: Roots, tracer: Tracer }
 
 pub fn ScriptHeap.new(memory: Memory) -> ScriptHeap {
-  ScriptHeap { space: Space.new(memory / word_bytes), roots: Roots.new() }
+  space = Space.new(memory / word_bytes)
+  ScriptHeap { tracer: Tracer.new(space.words.size), space, roots: Roots.new() }
 }
 
-// Makes an object whose links are empty and whose numbers are 0.
+// Makes an object whose links are empty and whose numbers are 0. It collects first if it has to.
 pub fn ScriptHeap.allocate(edit self, links: Size = 0, numbers: Size = 0) -> Root
     fails OutOfMemory {
-  if 1 + links + numbers > @space.free_words() { fail OutOfMemory {} }
+  words = 1 + links + numbers
+  if words > @space.free_words() { @make_room(words) }
   @roots.add(@space.allocate(Shape { links: u32(links), numbers: u32(numbers) }))
+}
+
+fn ScriptHeap.make_room(edit self, words: Int) {
+  @collect()
+  if words > @space.free_words() { fail OutOfMemory {} }
 }
 
 // Gives up a root. Each one that a call returns has to be released, or its object never dies.
@@ -80,3 +88,17 @@ pub fn ScriptHeap.set_link(edit self, object: Root, index: Int, target: Root?)
   address = if target is some(root) { @roots.address_of(root) } else { nowhere }
   @space.set_link(holder, index, strong_link(address))
 }
+
+// Frees every object that no script could observe again. A console may call this whenever it likes.
+pub fn ScriptHeap.collect(edit self) {
+  @tracer.marks.reset(first_address, @space.top)
+  @roots.offer_to(edit @tracer)
+  @tracer.trace(@space.words)
+  @tracer.marks.plan()
+  @roots.relocate(@tracer.marks)
+  @space.compact(@tracer.marks)
+}
+
+// The bytes that objects take up, including garbage. This differs between consoles, so a script
+// must never see it.
+pub fn ScriptHeap.used_bytes(self) -> Int { @space.used_words() * word_bytes }

@@ -67,15 +67,13 @@ pub inline fn Marks.next(self, from: Address) -> Address {
   u32(block * 64 + bits.trailing_zeros())
 }
 
-// Works out where the marked words go, and returns the first word that will be free afterward.
-pub fn Marks.plan(edit self) -> Address {
+// Works out where the marked words go.
+pub fn Marks.plan(edit self) {
   var next = @start
   for block in @start / 64..=@end / 64 {
     @destinations[block] = next
     next += u32(@bits[block].count_ones())
   }
-
-  next
 }
 
 // Returns where a marked word goes, once `plan` has run. Words before `start` stay where they are.

@@ -14,7 +14,7 @@ test "the marks agree with a plain list of words" (start: u8, runs: List<(u8, u8
     at += size
   }
 
-  expect marks.plan() == Int(start) + marked.size
+  marks.plan()
   for word in 0..u32(start) { expect marks.destination(word) == word }
 
   var passed = 0

@@ -3,6 +3,8 @@
 // The host never sees an address. If it could keep one without telling the collector, then using it
 // later would work on a console that hadn't collected yet, and go wrong on one that had.
 import ./layout { Address, nowhere }
+import ./marks { Marks }
+import ./tracer { Tracer }
 
 // Keeps one object alive until it's released. The same calls give equal Roots on every console.
 // Nothing ties a Root to one heap, so use it only with the heap that it came from, or a copy.
@@ -51,4 +53,12 @@ pub fn Roots.release(edit self, root: Root) fails Released {
   _ = @address_of(root)
   @entries[root.index] = Entry { serial: vacant_serial, address: nowhere }
   @vacant.push(root.index)
+}
+
+pub fn Roots.offer_to(self, edit tracer: Tracer) {
+  for entry in @entries { tracer.reach(entry.address) }
+}
+
+pub fn Roots.relocate(edit self, marks: Marks) {
+  for edit entry in @entries { entry.address = marks.destination(entry.address) }
 }

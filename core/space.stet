@@ -1,6 +1,7 @@
 // The memory that objects live in. They lie end to end in the order of their birth, and all the
 // free words are after them.
-import ./layout { Address, Shape, first_address, target_of }
+import ./layout { Address, Shape, first_address, strong_link, target_of }
+import ./marks { Marks }
 
 // The object doesn't have a link or a number with that index.
 pub type NoSuchSlot = link(Int) | number(Int)
@@ -14,8 +15,8 @@ NoSuchSlot is Shown {
   }
 }
 
-// `top` is the first free word.
-pub type Space { words: List<u64>, top: Address }
+// `top` is the first free word, and the free words are all 0.
+pub type Space { pub readonly words: List<u64>, pub readonly top: Address }
 
 pub fn Space.new(capacity: Size) -> Space {
   Space { words: List.filled(first_address + capacity, u64(0)), top: first_address }
@@ -60,4 +61,28 @@ pub fn Space.target(self, object: Address, index: Int) -> Address {
 
 pub fn Space.set_link(edit self, object: Address, index: Int, link: u64) {
   @words[@link_slot(object, index)] = link
+}
+
+// Frees the words that aren't marked, by sliding the marked objects down over them.
+pub fn Space.compact(edit self, marks: Marks) {
+  var from = marks.next(marks.start), to = marks.start
+  while from < marks.end {
+    header = @words[from]
+    shape = Shape.of_header(header)
+    size = u32(shape.words())
+    @words[to] = header
+    for offset in 1..1 + shape.links {
+      @words[to + offset] = strong_link(marks.destination(target_of(@words[from + offset])))
+    }
+
+    if from != to {
+      for offset in 1 + shape.links..size { @words[to + offset] = @words[from + offset] }
+    }
+
+    to += size
+    from = marks.next(from + size)
+  }
+
+  @words[to..@top].fill(0)
+  @top = to
 }

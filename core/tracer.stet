@@ -1,0 +1,26 @@
+// Finds the objects that can be reached from a set of starting points. It doesn't recurse, so a
+// chain can be as long as the heap.
+import ./layout { Address, Shape, target_of }
+import ./marks { Marks }
+
+// A pending object has only its header marked, and its links haven't been followed yet.
+pub type Tracer { pub marks: Marks, pending: List<Address> }
+
+pub fn Tracer.new(words: Size) -> Tracer { Tracer { marks: Marks.new(words), pending: [] } }
+
+// Adds a starting point. An address before the marks' start is ignored, as `nowhere` always is.
+pub inline fn Tracer.reach(edit self, object: Address) {
+  if object >= @marks.start and not @marks.has(object) {
+    @marks.add(object)
+    @pending.push(object)
+  }
+}
+
+// Marks every word of every object that the starting points lead to.
+pub fn Tracer.trace(edit self, words: [u64]) {
+  while @pending.pop() is some(object) {
+    shape = Shape.of_header(words[object])
+    @marks.add_range(object, shape.words())
+    for link in words[object + 1..object + 1 + shape.links] { @reach(target_of(link)) }
+  }
+}
