@@ -1,9 +1,13 @@
 // A garbage-collected heap for scripts that have to run in step on machines with different amounts
 // of memory.
+//
+// It collects in two ways. A private collection happens whenever one console needs it, and keeps
+// everything that a script could still observe, even through weak links. A checkpoint happens at a
+// point that all consoles agree on, and is the only time when a script can see an object die.
 
 pub module
 
-import ./core/layout { Address, Shape, first_address, nowhere, strong_link }
+import ./core/layout { Address, Shape, first_address, nowhere, strong_link, weak_link }
 import ./core/roots { Roots }
 import ./core/space { Space }
 import ./core/tracer { Tracer }
@@ -75,7 +79,7 @@ pub fn ScriptHeap.set_number(edit self, object: Root, index: Int, value: Int)
   @space.set_number(@roots.address_of(object), index, value)
 }
 
-// Returns a new root for a link's target, or none if the link is empty.
+// Returns a new root for a link's target, or none if the link is empty or has been cleared.
 pub fn ScriptHeap.follow(edit self, object: Root, index: Int) -> Root? fails Released | NoSuchSlot {
   target = @space.target(@roots.address_of(object), index)
   if target == nowhere { none } else { @roots.add(target) }
@@ -89,11 +93,34 @@ pub fn ScriptHeap.set_link(edit self, object: Root, index: Int, target: Root?)
   @space.set_link(holder, index, strong_link(address))
 }
 
+// Makes a link lead to `target` until a checkpoint finds that object dead, and clears the link.
+pub fn ScriptHeap.set_weak_link(edit self, object: Root, index: Int, target: Root)
+    fails Released | NoSuchSlot {
+  @space.set_link(@roots.address_of(object), index, weak_link(@roots.address_of(target)))
+}
+
 // Frees every object that no script could observe again. A console may call this whenever it likes.
 pub fn ScriptHeap.collect(edit self) {
+  @begin_marking()
+  @tracer.mark_observable(@space.words)
+  @free_unmarked()
+}
+
+// Frees every object that strong links don't lead to from a root, and clears the weak links to
+// them. Every console has to call this at the same point in its sequence of calls.
+pub fn ScriptHeap.checkpoint(edit self) {
+  @begin_marking()
+  weak_slots = @tracer.mark_reachable(@space.words)
+  @space.clear_weak_links(weak_slots, @tracer.marks)
+  @free_unmarked()
+}
+
+fn ScriptHeap.begin_marking(edit self) {
   @tracer.marks.reset(first_address, @space.top)
   @roots.offer_to(edit @tracer)
-  @tracer.trace(@space.words)
+}
+
+fn ScriptHeap.free_unmarked(edit self) {
   @tracer.marks.plan()
   @roots.relocate(@tracer.marks)
   @space.compact(@tracer.marks)

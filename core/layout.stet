@@ -24,10 +24,28 @@ pub fn Shape.of_header(header: u64) -> Shape {
 pub fn Shape.words(self) -> Int { 1 + Int(@links) + Int(@numbers) }
 
 // A link's word has its target's address, above two bits that are kept for flags.
+const weak_flag: u64 = 0b01
+
+pub const empty_link: u64 = 0
+
 pub fn strong_link(target: Address) -> u64 {
-  claim target_of(result) == target
+  claim target_of(result) == target and not is_weak(result)
 
   u64(target) << 2
 }
 
+pub fn weak_link(target: Address) -> u64 {
+  claim target_of(result) == target and is_weak(result)
+
+  strong_link(target) | weak_flag
+}
+
 pub fn target_of(link: u64) -> Address { u32.wrap(link >> 2) }
+pub fn is_weak(link: u64) -> Bool { (link & weak_flag) != 0 }
+
+// The same link, after its target has moved.
+pub fn retargeted(link: u64, target: Address) -> u64 {
+  claim target_of(result) == target and is_weak(result) == is_weak(link)
+
+  strong_link(target) | (link & weak_flag)
+}

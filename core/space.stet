@@ -1,6 +1,6 @@
 // The memory that objects live in. They lie end to end in the order of their birth, and all the
 // free words are after them.
-import ./layout { Address, Shape, first_address, strong_link, target_of }
+import ./layout { Address, Shape, empty_link, first_address, retargeted, target_of }
 import ./marks { Marks }
 
 // The object doesn't have a link or a number with that index.
@@ -63,6 +63,13 @@ pub fn Space.set_link(edit self, object: Address, index: Int, link: u64) {
   @words[@link_slot(object, index)] = link
 }
 
+// Empties each of these weak links whose target isn't marked.
+pub fn Space.clear_weak_links(edit self, weak_slots: [Address], marks: Marks) {
+  for slot in weak_slots {
+    if not marks.has(target_of(@words[slot])) { @words[slot] = empty_link }
+  }
+}
+
 // Frees the words that aren't marked, by sliding the marked objects down over them.
 pub fn Space.compact(edit self, marks: Marks) {
   var from = marks.next(marks.start), to = marks.start
@@ -72,7 +79,8 @@ pub fn Space.compact(edit self, marks: Marks) {
     size = u32(shape.words())
     @words[to] = header
     for offset in 1..1 + shape.links {
-      @words[to + offset] = strong_link(marks.destination(target_of(@words[from + offset])))
+      link = @words[from + offset]
+      @words[to + offset] = retargeted(link, marks.destination(target_of(link)))
     }
 
     if from != to {
