@@ -11,8 +11,11 @@ import ./core/layout { Address, Shape, first_address, nowhere, strong_link, weak
 import ./core/roots { Roots }
 import ./core/space { Space }
 import ./core/tracer { Tracer }
+import ./core/watches { Watches }
 
 pub type Root = roots.Root
+pub type Watch = watches.Watch
+pub type Notice = watches.Notice
 pub type Released = roots.Released
 pub type NoSuchSlot = space.NoSuchSlot
 
@@ -30,11 +33,16 @@ OutOfMemory is Shown {
   fn text(self) -> Text { "the script heap is out of memory" }
 }
 
-pub type ScriptHeap { space: Space, roots: Roots, tracer: Tracer }
+pub type ScriptHeap { space: Space, roots: Roots, watches: Watches, tracer: Tracer }
 
 pub fn ScriptHeap.new(memory: Memory) -> ScriptHeap {
   space = Space.new(memory / word_bytes)
-  ScriptHeap { tracer: Tracer.new(space.words.size), space, roots: Roots.new() }
+  ScriptHeap {
+    tracer: Tracer.new(space.words.size),
+    space,
+    roots: Roots.new(),
+    watches: Watches.new(),
+  }
 }
 
 // Makes an object whose links are empty and whose numbers are 0. It collects first if it has to.
@@ -99,6 +107,15 @@ pub fn ScriptHeap.set_weak_link(edit self, object: Root, index: Int, target: Roo
   @space.set_link(@roots.address_of(object), index, weak_link(@roots.address_of(target)))
 }
 
+// Asks for a notice with this tag, from the checkpoint that finds the object dead. A watch doesn't
+// keep its object alive, and an object can have any number of them.
+pub fn ScriptHeap.watch(edit self, object: Root, tag: Int) -> Watch fails Released {
+  @watches.add(@roots.address_of(object), tag)
+}
+
+// Withdraws a watch. Returns false if it was already withdrawn, or its notice has been delivered.
+pub fn ScriptHeap.cancel(edit self, watch: Watch) -> Bool { @watches.cancel(watch) }
+
 // Frees every object that no script could observe again. A console may call this whenever it likes.
 pub fn ScriptHeap.collect(edit self) {
   @begin_marking()
@@ -107,12 +124,14 @@ pub fn ScriptHeap.collect(edit self) {
 }
 
 // Frees every object that strong links don't lead to from a root, and clears the weak links to
-// them. Every console has to call this at the same point in its sequence of calls.
-pub fn ScriptHeap.checkpoint(edit self) {
+// them. Returns the notices for all the objects that have died since the last checkpoint, oldest
+// watch first. Every console has to call this at the same point in its sequence of calls.
+pub fn ScriptHeap.checkpoint(edit self) -> List<Notice> {
   @begin_marking()
   weak_slots = @tracer.mark_reachable(@space.words)
   @space.clear_weak_links(weak_slots, @tracer.marks)
   @free_unmarked()
+  @watches.take_notices()
 }
 
 fn ScriptHeap.begin_marking(edit self) {
@@ -123,6 +142,7 @@ fn ScriptHeap.begin_marking(edit self) {
 fn ScriptHeap.free_unmarked(edit self) {
   @tracer.marks.plan()
   @roots.relocate(@tracer.marks)
+  @watches.relocate(@tracer.marks)
   @space.compact(@tracer.marks)
 }
 

@@ -3,7 +3,7 @@
 // Survivors slide down and keep their order, so a word's new address follows from how many marked
 // words are before it. Objects therefore need no mark bit or forwarding address of their own, and
 // garbage is skipped 64 words at a time without being read.
-import ./layout { Address }
+import ./layout { Address, nowhere }
 
 // Block n is the 64 words from 64 * n. Only the blocks that cover `start..end` mean anything.
 pub type Marks {
@@ -81,4 +81,9 @@ pub inline fn Marks.destination(self, address: Address) -> Address {
   if address < @start { return address }
   earlier = @bits[address / 64] & ~(all_ones <<% (address % 64))
   @destinations[address / 64] + u32(earlier.count_ones())
+}
+
+// Like `destination`, for an object that may not survive. It returns `nowhere` if it doesn't.
+pub inline fn Marks.destination_if_kept(self, object: Address) -> Address {
+  if object < @start or @has(object) { @destination(object) } else { nowhere }
 }

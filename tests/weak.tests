@@ -20,7 +20,7 @@ test "private collections keep all that weak links lead to, until a checkpoint" 
   heap.collect()
   expect labels_after(edit heap, holder) == [1, 2, 3]
 
-  heap.checkpoint()
+  _ = heap.checkpoint()
   expect heap.follow(holder, 0) is none
   expect heap.used_bytes() == 24
 }
@@ -30,7 +30,7 @@ test "a weak read before the checkpoint saves its object, and what that holds st
   holder = weak_chain(edit heap)
   heap.collect()
   expect heap.follow(holder, 0) is not none
-  heap.checkpoint()
+  _ = heap.checkpoint()
   expect labels_after(edit heap, holder) == [1, 2]
 }
 
@@ -39,11 +39,11 @@ test "a weak link that has outlasted one checkpoint is still weak" {
   make_garbage(edit heap, 1)
   (holder, target) = (labeled(edit heap, 0), labeled(edit heap, 1))
   heap.set_weak_link(holder, 0, target)
-  heap.checkpoint()
+  _ = heap.checkpoint()
   expect labels_after(edit heap, holder) == [1]
 
   heap.release(target)
-  heap.checkpoint()
+  _ = heap.checkpoint()
   expect heap.follow(holder, 0) is none
 }
 
@@ -60,6 +60,6 @@ test "a console runs out of memory rather than clear a weak link" {
   expect heap.allocate(numbers: 3) fails OutOfMemory {}
   expect labels_after(edit heap, holder) == [1, 2, 3]
 
-  heap.checkpoint()
+  _ = heap.checkpoint()
   _ = heap.allocate(numbers: 3)
 }

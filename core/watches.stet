@@ -1,0 +1,65 @@
+// The objects whose deaths a script has asked to hear about.
+//
+// A watch doesn't let a script see its object, so a private collection may free that. The watch
+// then stays in its place in the table until a checkpoint, so nothing shows when the object went.
+import ./layout { Address, nowhere }
+import ./marks { Marks }
+
+// A request for one notice. The same calls give equal Watches on every console.
+pub type Watch { serial: Int }
+
+Watch is Equal
+
+// Says that a watched object has died. `tag` is the number that was given with the watch.
+pub data Notice { watch: Watch, tag: Int }
+
+// `target` is `nowhere` once the object has been freed.
+type Entry { serial: Int, tag: Int, target: Address, is_canceled: Bool }
+
+// The entries are in the order of their serials, which is the order in which they were added.
+pub type Watches { entries: List<Entry>, canceled: Int, last_serial: Int }
+
+pub fn Watches.new() -> Watches { Watches { entries: [], canceled: 0, last_serial: 0 } }
+
+pub fn Watches.add(edit self, target: Address, tag: Int) -> Watch {
+  @last_serial += 1
+  @entries.push(Entry { serial: @last_serial, tag, target, is_canceled: false })
+  Watch { serial: @last_serial }
+}
+
+// Returns whether the watch was still waiting. That mustn't depend on whether its object has been
+// freed.
+pub fn Watches.cancel(edit self, watch: Watch) -> Bool {
+  at = @entries.partition_point(entry => entry.serial < watch.serial)
+  edit found = @entries.get(at) else return false
+  if found.serial != watch.serial or found.is_canceled { return false }
+  found.is_canceled = true
+  @canceled += 1
+
+  // Canceled entries are removed in batches, to spread the cost of closing the gaps.
+  if @canceled > @entries.size / 2 {
+    @entries.retain(entry => not entry.is_canceled)
+    @canceled = 0
+  }
+
+  true
+}
+
+// Follows the objects that move, and notes those that are freed.
+pub fn Watches.relocate(edit self, marks: Marks) {
+  for edit entry in @entries { entry.target = marks.destination_if_kept(entry.target) }
+}
+
+// Removes the watches whose objects have been freed, and returns their notices, oldest watch first.
+pub fn Watches.take_notices(edit self) -> List<Notice> {
+  var notices = List<Notice>()
+  for entry in @entries {
+    if entry.target == nowhere and not entry.is_canceled {
+      notices.push(Notice { watch: Watch { serial: entry.serial }, tag: entry.tag })
+    }
+  }
+
+  @entries.retain(entry => entry.target != nowhere and not entry.is_canceled)
+  @canceled = 0
+  notices
+}
