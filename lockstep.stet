@@ -7,6 +7,7 @@
 
 pub module
 
+import ./core/digest { Digest }
 import ./core/layout { Address, Shape, first_address, nowhere, strong_link, weak_link }
 import ./core/roots { Roots }
 import ./core/space { Space }
@@ -144,6 +145,24 @@ fn ScriptHeap.free_unmarked(edit self) {
   @roots.relocate(@tracer.marks)
   @watches.relocate(@tracer.marks)
   @space.compact(@tracer.marks)
+}
+
+// A hash of all that a script could observe: the roots, the objects that any links lead to from
+// them, and the waiting watches. Consoles that were given the same calls get the same checksum.
+pub fn ScriptHeap.checksum(self) -> u64 {
+  // An object is named by where a collection would put it, which is just the total size of the
+  // observable objects that were born before it. Its real address and the garbage play no part.
+  var survey = Tracer.new(@space.top)
+  survey.marks.reset(first_address, @space.top)
+  @roots.offer_to(edit survey)
+  survey.mark_observable(@space.words)
+  survey.marks.plan()
+
+  var digest = Digest.new()
+  @roots.add_to(edit digest, survey.marks)
+  @watches.add_to(edit digest, survey.marks)
+  @space.add_to(edit digest, survey.marks)
+  digest.finish()
 }
 
 // The bytes that objects take up, including garbage. This differs between consoles, so a script

@@ -2,6 +2,7 @@
 //
 // The host never sees an address. If it could keep one without telling the collector, then using it
 // later would work on a console that hadn't collected yet, and go wrong on one that had.
+import ./digest { Digest }
 import ./layout { Address, nowhere }
 import ./marks { Marks }
 import ./tracer { Tracer }
@@ -61,4 +62,16 @@ pub fn Roots.offer_to(self, edit tracer: Tracer) {
 
 pub fn Roots.relocate(edit self, marks: Marks) {
   for edit entry in @entries { entry.address = marks.destination(entry.address) }
+}
+
+// Adds the table as it would be after `relocate`.
+pub fn Roots.add_to(self, edit digest: Digest, marks: Marks) {
+  digest.add_int(@last_serial)
+  digest.add_int(@entries.size)
+  for entry in @entries {
+    digest.add_int(entry.serial)
+    digest.add(marks.destination(entry.address))
+  }
+
+  for index in @vacant { digest.add(index) }
 }

@@ -1,5 +1,6 @@
 // The memory that objects live in. They lie end to end in the order of their birth, and all the
 // free words are after them.
+import ./digest { Digest }
 import ./layout { Address, Shape, empty_link, first_address, retargeted, target_of }
 import ./marks { Marks }
 
@@ -93,4 +94,20 @@ pub fn Space.compact(edit self, marks: Marks) {
 
   @words[to..@top].fill(0)
   @top = to
+}
+
+// Adds the marked objects, as they would be after `compact`.
+pub fn Space.add_to(self, edit digest: Digest, marks: Marks) {
+  var object = marks.next(marks.start)
+  while object < marks.end {
+    shape = @shape(object)
+    (numbers, end) = (object + 1 + shape.links, u32(object + shape.words()))
+    digest.add(shape.header())
+    for link in @words[object + 1..numbers] {
+      digest.add(retargeted(link, marks.destination(target_of(link))))
+    }
+
+    for number in @words[numbers..end] { digest.add(number) }
+    object = marks.next(end)
+  }
 }

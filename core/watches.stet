@@ -2,6 +2,7 @@
 //
 // A watch doesn't let a script see its object, so a private collection may free that. The watch
 // then stays in its place in the table until a checkpoint, so nothing shows when the object went.
+import ./digest { Digest }
 import ./layout { Address, nowhere }
 import ./marks { Marks }
 
@@ -62,4 +63,17 @@ pub fn Watches.take_notices(edit self) -> List<Notice> {
   @entries.retain(entry => entry.target != nowhere and not entry.is_canceled)
   @canceled = 0
   notices
+}
+
+// Adds the waiting watches as they would be after `relocate`, so an object that could have been
+// freed counts the same as one that has been.
+pub fn Watches.add_to(self, edit digest: Digest, marks: Marks) {
+  digest.add_int(@last_serial)
+  digest.add_int(@entries.size - @canceled)
+  for entry in @entries {
+    if entry.is_canceled { continue }
+    digest.add_int(entry.serial)
+    digest.add_int(entry.tag)
+    digest.add(marks.destination_if_kept(entry.target))
+  }
 }
