@@ -7,6 +7,7 @@
 
 pub module
 
+import hint
 import ./core/digest { Digest }
 import ./core/layout { Address, Shape, first_address, nowhere, strong_link, weak_link }
 import ./core/roots { Roots }
@@ -34,29 +35,58 @@ OutOfMemory is Shown {
   fn text(self) -> Text { "the script heap is out of memory" }
 }
 
-pub type ScriptHeap { space: Space, roots: Roots, watches: Watches, tracer: Tracer }
+// Small enough to stay in a processor's cache.
+pub const default_nursery = 512 * 1024
 
-pub fn ScriptHeap.new(memory: Memory) -> ScriptHeap {
+pub type ScriptHeap {
+  space: Space,
+  roots: Roots,
+  watches: Watches,
+  tracer: Tracer,
+  nursery_words: Size,
+  // If collecting the young objects leaves less than this free, the old ones are collected too.
+  low_words: Size = 0,
+  // These differ between consoles, so a script must never see them.
+  pub readonly young_collections: Int = 0,
+  pub readonly full_collections: Int = 0,
+}
+
+// `nursery` is how many bytes are allocated between collections of the young objects, if there's
+// room. Consoles needn't agree on either size.
+pub fn ScriptHeap.new(memory: Memory, nursery: Memory = default_nursery) -> ScriptHeap {
   space = Space.new(memory / word_bytes)
-  ScriptHeap {
+  var heap = ScriptHeap {
     tracer: Tracer.new(space.words.size),
     space,
     roots: Roots.new(),
     watches: Watches.new(),
+    nursery_words: nursery / word_bytes,
   }
+
+  heap.reset_low_words()
+  heap
 }
 
 // Makes an object whose links are empty and whose numbers are 0. It collects first if it has to.
 pub fn ScriptHeap.allocate(edit self, links: Size = 0, numbers: Size = 0) -> Root
     fails OutOfMemory {
   words = 1 + links + numbers
-  if words > @space.free_words() { @make_room(words) }
+  if words > @space.ready_words() { @make_room(words) }
   @roots.add(@space.allocate(Shape { links: u32(links), numbers: u32(numbers) }))
 }
 
 fn ScriptHeap.make_room(edit self, words: Int) {
-  @collect()
-  if words > @space.free_words() { fail OutOfMemory {} }
+  hint.no_inline()
+  if @space.top > @space.young_start { @collect_young() }
+  if @space.free_words() < max(words, @low_words) { @collect() }
+  if @space.free_words() < words { fail OutOfMemory {} }
+  @space.prepare(min(words + @nursery_words, @space.free_words()))
+}
+
+// A heap that's nearly full of live objects waits until half of its spare room has gone, or it
+// would be collected in full every time.
+fn ScriptHeap.reset_low_words(edit self) {
+  @low_words = min(@nursery_words, @space.free_words() / 2)
 }
 
 // Gives up a root. Each one that a call returns has to be released, or its object never dies.
@@ -117,27 +147,39 @@ pub fn ScriptHeap.watch(edit self, object: Root, tag: Int) -> Watch fails Releas
 // Withdraws a watch. Returns false if it was already withdrawn, or its notice has been delivered.
 pub fn ScriptHeap.cancel(edit self, watch: Watch) -> Bool { @watches.cancel(watch) }
 
-// Frees every object that no script could observe again. A console may call this whenever it likes.
-pub fn ScriptHeap.collect(edit self) {
-  @begin_marking()
+// Frees the recent garbage, in a time that doesn't depend on how many old objects there are. A
+// console may call this whenever it likes.
+pub fn ScriptHeap.collect_young(edit self) {
+  @begin_marking(@space.young_start)
   @tracer.mark_observable(@space.words)
   @free_unmarked()
+  @promote()
+  @young_collections += 1
+}
+
+// Frees every object that no script could observe again. A console may call this whenever it likes.
+pub fn ScriptHeap.collect(edit self) {
+  @begin_marking(first_address)
+  @tracer.mark_observable(@space.words)
+  @finish_full_collection()
+  @full_collections += 1
 }
 
 // Frees every object that strong links don't lead to from a root, and clears the weak links to
 // them. Returns the notices for all the objects that have died since the last checkpoint, oldest
 // watch first. Every console has to call this at the same point in its sequence of calls.
 pub fn ScriptHeap.checkpoint(edit self) -> List<Notice> {
-  @begin_marking()
+  @begin_marking(first_address)
   weak_slots = @tracer.mark_reachable(@space.words)
   @space.clear_weak_links(weak_slots, @tracer.marks)
-  @free_unmarked()
+  @finish_full_collection()
   @watches.take_notices()
 }
 
-fn ScriptHeap.begin_marking(edit self) {
-  @tracer.marks.reset(first_address, @space.top)
+fn ScriptHeap.begin_marking(edit self, start: Address) {
+  @tracer.marks.reset(start, @space.top)
   @roots.offer_to(edit @tracer)
+  @space.offer_to(edit @tracer)
 }
 
 fn ScriptHeap.free_unmarked(edit self) {
@@ -145,6 +187,18 @@ fn ScriptHeap.free_unmarked(edit self) {
   @roots.relocate(@tracer.marks)
   @watches.relocate(@tracer.marks)
   @space.compact(@tracer.marks)
+}
+
+fn ScriptHeap.finish_full_collection(edit self) {
+  @free_unmarked()
+  @promote()
+  @reset_low_words()
+}
+
+fn ScriptHeap.promote(edit self) {
+  @space.promote()
+  @roots.promote()
+  @watches.promote()
 }
 
 // A hash of all that a script could observe: the roots, the objects that any links lead to from

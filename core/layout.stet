@@ -23,8 +23,11 @@ pub fn Shape.of_header(header: u64) -> Shape {
 
 pub fn Shape.words(self) -> Int { 1 + Int(@links) + Int(@numbers) }
 
-// A link's word has its target's address, above two bits that are kept for flags.
+// A link's word has its target's address, above two flags.
 const weak_flag: u64 = 0b01
+
+// Says that the link's word is in its Space's remembered list.
+const remembered_flag: u64 = 0b10
 
 pub const empty_link: u64 = 0
 
@@ -43,9 +46,19 @@ pub fn weak_link(target: Address) -> u64 {
 pub fn target_of(link: u64) -> Address { u32.wrap(link >> 2) }
 pub fn is_weak(link: u64) -> Bool { (link & weak_flag) != 0 }
 
-// The same link, after its target has moved.
+pub fn is_remembered(link: u64) -> Bool { (link & remembered_flag) != 0 }
+
+pub fn with_remembered(link: u64, is_set: Bool) -> u64 {
+  claim target_of(result) == target_of(link) and is_weak(result) == is_weak(link)
+  claim is_remembered(result) == is_set
+
+  if is_set { link | remembered_flag } else { link & ~remembered_flag }
+}
+
+// The same link after its target has moved, and no longer marked as remembered.
 pub fn retargeted(link: u64, target: Address) -> u64 {
   claim target_of(result) == target and is_weak(result) == is_weak(link)
+  claim not is_remembered(result)
 
   strong_link(target) | (link & weak_flag)
 }

@@ -3,7 +3,7 @@
 // Survivors slide down and keep their order, so a word's new address follows from how many marked
 // words are before it. Objects therefore need no mark bit or forwarding address of their own, and
 // garbage is skipped 64 words at a time without being read.
-import ./layout { Address, nowhere }
+import ./layout { Address, first_address, nowhere }
 
 // Block n is the 64 words from 64 * n. Only the blocks that cover `start..end` mean anything.
 pub type Marks {
@@ -32,6 +32,8 @@ pub fn Marks.reset(edit self, start: Address, end: Address) {
   @start = start
   @end = end
 }
+
+pub fn Marks.covers_whole_heap(self) -> Bool { @start <= first_address }
 
 pub fn Marks.has(self, address: Address) -> Bool {
   ((@bits[address / 64] >> (address % 64)) & 1) == 1

@@ -21,26 +21,31 @@ Released is Shown {
 }
 
 // Entries are reused and serials aren't, which is how a released Root is recognized.
-type Entry { serial: Int, address: Address }
+type Entry { serial: Int, address: Address, is_recent: Bool }
 
 const vacant_serial = 0
 
-pub type Roots { entries: List<Entry>, vacant: List<u32>, last_serial: Int }
-
-pub fn Roots.new() -> Roots {
-  Roots { entries: [], vacant: [], last_serial: vacant_serial }
+pub type Roots {
+  entries: List<Entry> = [],
+  vacant: List<u32> = [],
+  // The entries that have been filled since the last promotion. No other can hold a young object.
+  recent: List<u32> = [],
+  last_serial: Int = vacant_serial,
 }
+
+pub fn Roots.new() -> Roots { Roots {} }
 
 pub fn Roots.add(edit self, address: Address) -> Root {
   index = @vacant.pop() else { @add_entry() }
+  if not @entries[index].is_recent { @recent.push(index) }
   @last_serial += 1
-  @entries[index] = Entry { serial: @last_serial, address }
+  @entries[index] = Entry { serial: @last_serial, address, is_recent: true }
   Root { index, serial: @last_serial }
 }
 
 fn Roots.add_entry(edit self) -> u32 {
   index = u32.of(@entries.size) else panic("a heap has at most 2^32 roots at once")
-  @entries.push(Entry { serial: vacant_serial, address: nowhere })
+  @entries.push(Entry { serial: vacant_serial, address: nowhere, is_recent: false })
   index
 }
 
@@ -52,16 +57,34 @@ pub fn Roots.address_of(self, root: Root) -> Address fails Released {
 
 pub fn Roots.release(edit self, root: Root) fails Released {
   _ = @address_of(root)
-  @entries[root.index] = Entry { serial: vacant_serial, address: nowhere }
+  edit entry = @entries[root.index]
+  entry.serial = vacant_serial
+  entry.address = nowhere
   @vacant.push(root.index)
 }
 
 pub fn Roots.offer_to(self, edit tracer: Tracer) {
-  for entry in @entries { tracer.reach(entry.address) }
+  if tracer.marks.covers_whole_heap() {
+    for entry in @entries { tracer.reach(entry.address) }
+  } else {
+    for index in @recent { tracer.reach(@entries[index].address) }
+  }
 }
 
 pub fn Roots.relocate(edit self, marks: Marks) {
-  for edit entry in @entries { entry.address = marks.destination(entry.address) }
+  if marks.covers_whole_heap() {
+    for edit entry in @entries { entry.address = marks.destination(entry.address) }
+  } else {
+    for index in @recent {
+      @entries[index].address = marks.destination(@entries[index].address)
+    }
+  }
+}
+
+// Notes that no object is young now.
+pub fn Roots.promote(edit self) {
+  for index in @recent { @entries[index].is_recent = false }
+  @recent.clear()
 }
 
 // Adds the table as it would be after `relocate`.

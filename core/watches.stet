@@ -18,9 +18,15 @@ pub data Notice { watch: Watch, tag: Int }
 type Entry { serial: Int, tag: Int, target: Address, is_canceled: Bool }
 
 // The entries are in the order of their serials, which is the order in which they were added.
-pub type Watches { entries: List<Entry>, canceled: Int, last_serial: Int }
+pub type Watches {
+  entries: List<Entry> = [],
+  canceled: Int = 0,
+  last_serial: Int = 0,
+  // The last serial at the last promotion. Only a later watch can be on a young object.
+  promoted_serial: Int = 0,
+}
 
-pub fn Watches.new() -> Watches { Watches { entries: [], canceled: 0, last_serial: 0 } }
+pub fn Watches.new() -> Watches { Watches {} }
 
 pub fn Watches.add(edit self, target: Address, tag: Int) -> Watch {
   @last_serial += 1
@@ -48,8 +54,16 @@ pub fn Watches.cancel(edit self, watch: Watch) -> Bool {
 
 // Follows the objects that move, and notes those that are freed.
 pub fn Watches.relocate(edit self, marks: Marks) {
-  for edit entry in @entries { entry.target = marks.destination_if_kept(entry.target) }
+  first = if marks.covers_whole_heap() { 0 } else { @first_recent() }
+  for edit entry in @entries[first..] { entry.target = marks.destination_if_kept(entry.target) }
 }
+
+fn Watches.first_recent(self) -> Int {
+  @entries.partition_point(entry => entry.serial <= @promoted_serial)
+}
+
+// Notes that no object is young now.
+pub fn Watches.promote(edit self) { @promoted_serial = @last_serial }
 
 // Removes the watches whose objects have been freed, and returns their notices, oldest watch first.
 pub fn Watches.take_notices(edit self) -> List<Notice> {

@@ -21,6 +21,7 @@ type Step =
   | cancel(u8)
   | checkpoint
   | collect
+  | collect_young
 
 // `roots` and `watches` line up with the model's.
 type Trial {
@@ -86,6 +87,7 @@ fn Trial.apply(edit self, step: Step) {
         == due.map(at => Notice { watch: @watches[at], tag: @model.watches[at].tag })
       expect @heap.used_bytes() == @model.observable_bytes()
     }
+    :collect_young => if not @skips_collects { @heap.collect_young() }
     :collect => if not @skips_collects {
       @heap.collect()
       expect @heap.used_bytes() == @model.observable_bytes()
@@ -145,8 +147,8 @@ fn Trial.read_everything(edit self) {
 
 // Returns the checksum after each step, for as long as the console had enough memory. It's still
 // compared with the model after that.
-fn run(steps: [Step], memory: Int, skips_collects: Bool) -> List<u64> {
-  var trial = Trial { heap: ScriptHeap.new(memory), memory, skips_collects }
+fn run(steps: [Step], memory: Int, nursery: Int, skips_collects: Bool) -> List<u64> {
+  var trial = Trial { heap: ScriptHeap.new(memory, nursery), memory, skips_collects }
   var checksums = List<u64>()
   for step in steps {
     trial.apply(step)
@@ -158,9 +160,12 @@ fn run(steps: [Step], memory: Int, skips_collects: Bool) -> List<u64> {
 }
 
 fn expect_agreement(steps: [Step], memories: [Int]) {
-  never_collects = run(steps, 1 << 18, skips_collects: true)
+  never_collects = run(steps, 1 << 18, 1 << 18, skips_collects: true)
   for memory in memories {
-    expect never_collects.starts_with(run(steps, memory, skips_collects: memory % 16 == 0))
+    for nursery in [0, 200, 1 << 18] {
+      checksums = run(steps, memory, nursery, skips_collects: memory % 16 == 0)
+      expect never_collects.starts_with(checksums)
+    }
   }
 }
 
@@ -184,7 +189,8 @@ fn long_script(seed: u64, size: Int) -> List<Step> {
       65..=79 => :set_weak_link(a, b, c)
       80..=82 => :empty_link(a, b)
       83..=92 => :watch(a, rng.below(1000))
-      93..=97 => :cancel(a % 8)
+      93..=96 => :cancel(a % 8)
+      97 => :collect_young
       98 => :collect
       else => :checkpoint
     }
@@ -198,5 +204,5 @@ fn long_script(seed: u64, size: Int) -> List<Step> {
 
 test "consoles agree through long scripts" {
   set_time_limit(120s)
-  expect_agreement(long_script(u64(each(0..40)), 1000), [400, 808, 1600, 2408, 4000])
+  expect_agreement(long_script(u64(each(0..40)), 1000), [400, 808, 1600, 2408, 4000, 40_000])
 }
