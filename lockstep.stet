@@ -153,8 +153,13 @@ pub fn ScriptHeap.collect_young(edit self) {
   @begin_marking(@space.young_start)
   @tracer.mark_observable(@space.words)
   @free_unmarked()
-  @promote()
   @young_collections += 1
+
+  // A few survivors are probably temporaries that happened to be in use, and only a full collection
+  // could free them if they became old. So they stay young for as long as looking at them again is
+  // cheap beside the allocation that comes in between.
+  backlog = @space.backlog() + @roots.backlog() + @watches.backlog()
+  if backlog > min(@nursery_words, @space.free_words()) / 8 { @promote() }
 }
 
 // Frees every object that no script could observe again. A console may call this whenever it likes.

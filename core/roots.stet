@@ -81,6 +81,8 @@ pub fn Roots.relocate(edit self, marks: Marks) {
   }
 }
 
+pub fn Roots.backlog(self) -> Int { @recent.size }
+
 // Notes that no object is young now.
 pub fn Roots.promote(edit self) {
   for index in @recent { @entries[index].is_recent = false }

@@ -101,6 +101,9 @@ pub fn Space.offer_to(self, edit tracer: Tracer) {
   for slot in @remembered { tracer.reach(target_of(@words[slot])) }
 }
 
+// How many words the next collection of the young objects will look at, if it comes now.
+pub fn Space.backlog(self) -> Int { Int(@top) - @young_start + @remembered.size }
+
 // Makes all the young objects old.
 pub fn Space.promote(edit self) {
   for slot in @remembered { @words[slot] = with_remembered(@words[slot], false) }

@@ -62,6 +62,8 @@ fn Watches.first_recent(self) -> Int {
   @entries.partition_point(entry => entry.serial <= @promoted_serial)
 }
 
+pub fn Watches.backlog(self) -> Int { @entries.size - @first_recent() }
+
 // Notes that no object is young now.
 pub fn Watches.promote(edit self) { @promoted_serial = @last_serial }
 

@@ -162,7 +162,7 @@ fn run(steps: [Step], memory: Int, nursery: Int, skips_collects: Bool) -> List<u
 fn expect_agreement(steps: [Step], memories: [Int]) {
   never_collects = run(steps, 1 << 18, 1 << 18, skips_collects: true)
   for memory in memories {
-    for nursery in [0, 200, 1 << 18] {
+    for nursery in [0, 200, 1600, 1 << 18] {
       checksums = run(steps, memory, nursery, skips_collects: memory % 16 == 0)
       expect never_collects.starts_with(checksums)
     }

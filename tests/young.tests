@@ -40,3 +40,18 @@ test "short-lived garbage is recovered without collecting the old objects" {
   expect heap.full_collections <= 1
   expect heap.used_bytes() <= 8008 + 1024
 }
+
+test "temporaries that are in use during a collection don't become old" {
+  var heap = ScriptHeap.new(12_000, nursery: 1000)
+  holder = heap.allocate(links: 1, numbers: 1000)
+  heap.collect()
+  for label in 0..10_000 {
+    latest = labeled(edit heap, label)
+    heap.set_link(holder, 0, latest)
+    heap.release(latest)
+    make_garbage(edit heap, label % 3)
+    expect labels_after(edit heap, holder) == [label]
+  }
+
+  expect heap.young_collections > 100 and heap.full_collections == 1
+}
