@@ -111,6 +111,20 @@ fn run_console(size: Size, spare_percent: Int) -> u64 {
   checksum
 }
 
+// The worst case for marking is a graph whose links go all over memory, with no table of its nodes.
+fn time_tangle(size: Size) {
+  var heap = ScriptHeap.new(size * 32), rng = random.new(3)
+  nodes = List.filled_by(size, _ => heap.allocate(links: 3))
+  for node in nodes {
+    for index in 0..3 { heap.set_link(node, index, nodes[rng.below(size)]) }
+  }
+
+  for node in nodes[1..] { heap.release(node) }
+  start = Clock.monotonic()
+  heap.collect()
+  Console.print("A random graph of {size} objects is collected in {ms(Clock.monotonic() - start)}")
+}
+
 fn main() -> u8 {
   size = match Env.args() {
     [] => 1_000_000
@@ -121,6 +135,7 @@ fn main() -> u8 {
     }
   }
 
+  time_tangle(size)
   checksums = [5, 50, 1000].map(spare_percent => run_console(size, spare_percent))
   if checksums.all(checksum => checksum == checksums[0]) { return 0 }
   Log.line("the consoles disagree")

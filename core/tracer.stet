@@ -4,9 +4,19 @@ import ./layout { Address, Shape, is_weak, target_of }
 import ./marks { Marks }
 
 // A pending object has only its header marked, and its links haven't been followed yet.
-pub type Tracer { pub marks: Marks, pending: List<Address> }
+pub type Tracer {
+  pub marks: Marks,
+  pending: List<Address> = [],
+  // Pending objects go through this ring while they're fetched from memory, so that the waits
+  // overlap. The two counts say how many have gone in and come out.
+  fetching: [Address; ring_size] = [0; ring_size],
+  entered: Size = 0,
+  left: Size = 0,
+}
 
-pub fn Tracer.new(words: Size) -> Tracer { Tracer { marks: Marks.new(words), pending: [] } }
+const ring_size = 16
+
+pub fn Tracer.new(words: Size) -> Tracer { Tracer { marks: Marks.new(words) } }
 
 // Adds a starting point. An address before the marks' start is ignored, as `nowhere` always is.
 pub inline fn Tracer.reach(edit self, object: Address) {
@@ -16,10 +26,23 @@ pub inline fn Tracer.reach(edit self, object: Address) {
   }
 }
 
+inline fn Tracer.next(edit self, words: [u64]) -> Address? {
+  while @entered - @left < ring_size and @pending.pop() is some(object) {
+    words.prefetch(object)
+    words.prefetch(Int(object) + 4)  // A small object often straddles two cache lines.
+    @fetching[@entered % ring_size] = object
+    @entered += 1
+  }
+
+  if @left == @entered { return none }
+  @left += 1
+  @fetching[(@left - 1) % ring_size]
+}
+
 // Marks all that a script could come to from the starting points. It can follow a weak link until a
 // checkpoint clears it, so here a weak link is as good as a strong one.
 pub fn Tracer.mark_observable(edit self, words: [u64]) {
-  while @pending.pop() is some(object) {
+  while @next(words) is some(object) {
     shape = Shape.of_header(words[object])
     @marks.add_range(object, shape.words())
     for link in words[object + 1..object + 1 + shape.links] { @reach(target_of(link)) }
@@ -30,7 +53,7 @@ pub fn Tracer.mark_observable(edit self, words: [u64]) {
 // weak link in those objects.
 pub fn Tracer.mark_reachable(edit self, words: [u64]) -> List<Address> {
   var weak_slots = List<Address>()
-  while @pending.pop() is some(object) {
+  while @next(words) is some(object) {
     shape = Shape.of_header(words[object])
     @marks.add_range(object, shape.words())
     for slot in object + 1..object + 1 + shape.links {
