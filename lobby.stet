@@ -1,0 +1,61 @@
+// Runs one game on several simulated consoles, and compares them after each frame. It's for testing
+// that a game stays in step before it meets real machines.
+
+pub module
+
+import ./lockstep { OutOfMemory, ScriptHeap }
+
+// `game` is whatever the host keeps outside the heap, such as its roots and its score.
+pub data SimulatedConsole<Game: Owned> { heap: ScriptHeap, game: Game, has_run_out: Bool = false }
+
+pub type Lobby<Game: Owned> { pub readonly consoles: List<SimulatedConsole<Game>>, frames: Int }
+
+// Two consoles ended a frame with different checksums or games. Frames and consoles count from 0.
+pub data Desync { frame: Int, first: Int, second: Int }
+
+Desync is Shown {
+  fn text(self) -> Text {
+    "consoles {@first} and {@second} are out of step after frame {@frame}"
+  }
+}
+
+// Makes a console for each heap, with its own copy of `game`.
+pub fn Lobby.new<Game: Owned + Copy>(take heaps: List<ScriptHeap>, game: Game) -> Lobby<Game> {
+  require not heaps.is_empty()
+
+  var consoles = List<SimulatedConsole<Game>>()
+  for heap in take heaps { consoles.push(SimulatedConsole { heap, game }) }
+  Lobby { consoles, frames: 0 }
+}
+
+// Runs `frame` on each console, and returns the checksum that they agree on.
+//
+// A console whose frame fails with OutOfMemory leaves the game for good, and this only fails with
+// that when none is left. Any other failure ends the frame at once, before the later consoles have
+// played it, so it should end the game too.
+pub fn Lobby.play<Game: Owned + Equal, E>(
+  edit self,
+  frame: fn(edit ScriptHeap, edit Game) fails OutOfMemory | E,
+) -> u64 fails Desync | OutOfMemory | E {
+  for edit console in @consoles {
+    if console.has_run_out { continue }
+    frame(edit console.heap, edit console.game) catch OutOfMemory(_) { console.has_run_out = true }
+  }
+
+  @frames += 1
+  @compare()
+}
+
+fn Lobby.compare<Game: Owned + Equal>(self) -> u64 fails Desync | OutOfMemory {
+  first = @consoles.find_where(console => not console.has_run_out) else fail OutOfMemory {}
+  checksum = @consoles[first].heap.checksum()
+  for second in first + 1..@consoles.size {
+    other = @consoles[second]
+    if other.has_run_out { continue }
+    if other.heap.checksum() != checksum or other.game != @consoles[first].game {
+      fail Desync { frame: @frames - 1, first, second }
+    }
+  }
+
+  checksum
+}
