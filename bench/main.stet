@@ -35,6 +35,8 @@ fn make_world(edit heap: ScriptHeap, size: Size) -> Root {
 }
 
 fn make_tree(edit heap: ScriptHeap, depth: Int) -> Root {
+  max_depth 10
+
   node = heap.allocate(links: 2)
   if depth > 1 {
     for side in 0..2 {
