@@ -47,6 +47,10 @@ pub fn Lobby.play<Game: Owned + Equal, E>(
 }
 
 fn Lobby.compare<Game: Owned + Equal>(self) -> u64 fails Desync | OutOfMemory {
+  claim if succeeds {
+    every console in @consoles { console.has_run_out or console.heap.checksum() == result }
+  }
+
   first = @consoles.find_where(console => not console.has_run_out) else fail OutOfMemory {}
   checksum = @consoles[first].heap.checksum()
   for second in first + 1..@consoles.size {

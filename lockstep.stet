@@ -70,6 +70,8 @@ pub fn ScriptHeap.new(memory: Memory, nursery: Memory = default_nursery) -> Scri
 // Makes an object whose links are empty and whose numbers are 0. It collects first if it has to.
 pub fn ScriptHeap.allocate(edit self, links: Size = 0, numbers: Size = 0) -> Root
     fails OutOfMemory {
+  claim Space.clear_weak_links never called and Watches.take_notices never called
+
   words = 1 + links + numbers
   if words > @space.ready_words() { @make_room(words) }
   @roots.add(@space.allocate(Shape { links: u32(links), numbers: u32(numbers) }))
@@ -150,6 +152,8 @@ pub fn ScriptHeap.cancel(edit self, watch: Watch) -> Bool { @watches.cancel(watc
 // Frees the recent garbage, in a time that doesn't depend on how many old objects there are. A
 // console may call this whenever it likes.
 pub fn ScriptHeap.collect_young(edit self) {
+  claim Space.clear_weak_links never called and Watches.take_notices never called
+
   @begin_marking(@space.young_start)
   @tracer.mark_observable(@space.words)
   @free_unmarked()
@@ -164,6 +168,8 @@ pub fn ScriptHeap.collect_young(edit self) {
 
 // Frees every object that no script could observe again. A console may call this whenever it likes.
 pub fn ScriptHeap.collect(edit self) {
+  claim Space.clear_weak_links never called and Watches.take_notices never called
+
   @begin_marking(first_address)
   @tracer.mark_observable(@space.words)
   @finish_full_collection()

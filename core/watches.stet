@@ -17,7 +17,8 @@ pub data Notice { watch: Watch, tag: Int }
 // `target` is `nowhere` once the object has been freed.
 type Entry { serial: Int, tag: Int, target: Address, is_canceled: Bool }
 
-// The entries are in the order of their serials, which is the order in which they were added.
+fn Entry.notice(self) -> Notice { Notice { watch: Watch { serial: @serial }, tag: @tag } }
+
 pub type Watches {
   entries: List<Entry> = [],
   canceled: Int = 0,
@@ -25,10 +26,24 @@ pub type Watches {
   // The last serial at the last promotion. Only a later watch can be on a young object.
   promoted_serial: Int = 0,
 }
+  // The entries are in the order in which they were added, and no serial is used twice.
+  claim every j in 0..@entries.size {
+    every i in 0..j { @entries[i].serial < @entries[j].serial }
+  }
+  claim every entry in @entries { entry.serial <= @last_serial }
+
+// Whether a watch has been neither canceled nor delivered. Its object plays no part in that.
+pub spec fn Watches.is_waiting(self, watch: Watch) -> Bool {
+  any entry in @entries { entry.serial == watch.serial and not entry.is_canceled }
+}
 
 pub fn Watches.new() -> Watches { Watches {} }
 
 pub fn Watches.add(edit self, target: Address, tag: Int) -> Watch {
+  claim result.serial > old @last_serial
+  claim @entries
+    == old @entries + [Entry { serial: result.serial, tag, target, is_canceled: false }]
+
   @last_serial += 1
   @entries.push(Entry { serial: @last_serial, tag, target, is_canceled: false })
   Watch { serial: @last_serial }
@@ -37,6 +52,11 @@ pub fn Watches.add(edit self, target: Address, tag: Int) -> Watch {
 // Returns whether the watch was still waiting. That mustn't depend on whether its object has been
 // freed.
 pub fn Watches.cancel(edit self, watch: Watch) -> Bool {
+  claim result == (old self).is_waiting(watch)
+  claim every other: Watch {
+    @is_waiting(other) == (other != watch and (old self).is_waiting(other))
+  }
+
   at = @entries.partition_point(entry => entry.serial < watch.serial)
   edit found = @entries.get(at) else return false
   if found.serial != watch.serial or found.is_canceled { return false }
@@ -54,6 +74,12 @@ pub fn Watches.cancel(edit self, watch: Watch) -> Bool {
 
 // Follows the objects that move, and notes those that are freed.
 pub fn Watches.relocate(edit self, marks: Marks) {
+  // Nothing but the targets changes, so no watch is lost, delivered or moved in the order.
+  claim @entries.size == old @entries.size
+  claim every at, entry in @entries {
+    entry == Entry { ..(old @entries)[at], target: entry.target }
+  }
+
   first = if marks.covers_whole_heap() { 0 } else { @first_recent() }
   for edit entry in @entries[first..] { entry.target = marks.destination_if_kept(entry.target) }
 }
@@ -69,13 +95,29 @@ pub fn Watches.promote(edit self) { @promoted_serial = @last_serial }
 
 // Removes the watches whose objects have been freed, and returns their notices, oldest watch first.
 pub fn Watches.take_notices(edit self) -> List<Notice> {
-  var notices = List<Notice>()
-  for entry in @entries {
-    if entry.target == nowhere and not entry.is_canceled {
-      notices.push(Notice { watch: Watch { serial: entry.serial }, tag: entry.tag })
+  claim every j in 0..result.size {
+    every i in 0..j { result[i].watch.serial < result[j].watch.serial }
+  }
+
+  claim every notice in result {
+    (old self).is_waiting(notice.watch) and not @is_waiting(notice.watch)
+  }
+
+  claim every entry in old @entries {
+    if not entry.is_canceled {
+      if entry.target == nowhere {
+        any notice in result {
+          notice.watch.serial == entry.serial and notice.tag == entry.tag
+        }
+      } else {
+        @entries.has(entry)
+      }
     }
   }
 
+  notices = @entries
+    .filter(entry => entry.target == nowhere and not entry.is_canceled)
+    .map(entry => entry.notice())
   @entries.retain(entry => entry.target != nowhere and not entry.is_canceled)
   @canceled = 0
   notices
