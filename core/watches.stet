@@ -31,6 +31,7 @@ pub type Watches {
     every i in 0..j { @entries[i].serial < @entries[j].serial }
   }
   claim every entry in @entries { entry.serial <= @last_serial }
+  claim @canceled == @entries.count(entry => entry.is_canceled)
 
 // Whether a watch has been neither canceled nor delivered. Its object plays no part in that.
 pub spec fn Watches.is_waiting(self, watch: Watch) -> Bool {

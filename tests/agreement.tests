@@ -102,7 +102,9 @@ fn Trial.pick_link(self, root: u8, slot: u8) -> (Int, Int)? {
 
 fn Trial.allocate(edit self, links: Size, numbers: Size) {
   if @model.observable_bytes() + 8 * (1 + links + numbers) > @memory {
+    before = @heap.checksum()
     expect @heap.allocate(links, numbers) fails OutOfMemory {}
+    expect @heap.checksum() == before
     @has_run_out = true
   } else {
     @roots.push(@heap.allocate(links, numbers))

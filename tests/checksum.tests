@@ -72,3 +72,14 @@ test "a console that misses a checkpoint is found out" {
   _ = punctual.checkpoint()
   expect punctual.checksum() != scene(1000, :nothing).checksum()
 }
+
+test "a copy of a heap is a snapshot, in which the same roots work" {
+  var heap = ScriptHeap.new(1000)
+  object = labeled(edit heap, 1)
+  snapshot = copy heap
+  heap.set_number(object, 0, 2)
+  expect snapshot.number(object, 0) == 1 and snapshot.checksum() != heap.checksum()
+
+  heap.set_number(object, 0, 1)
+  expect snapshot.checksum() == heap.checksum()
+}

@@ -1,0 +1,18 @@
+// These test when the heap collects, which only affects its speed. What scripts see is in tests/.
+
+test "long-lived objects, roots and watches aren't looked at by every young collection" {
+  var heap = ScriptHeap.new(1 << 20, nursery: 800)
+  for tag in 0..10_000 { _ = heap.watch(heap.allocate(numbers: 1), tag) }
+  heap.collect_young()
+  expect heap.full_collections == 0
+  expect heap.space.backlog() + heap.roots.backlog() + heap.watches.backlog() <= 100 / 8
+}
+
+test "old garbage is freed before it squeezes the nursery" {
+  var heap = ScriptHeap.new(10_000, nursery: 1000)
+  large = heap.allocate(numbers: 1240)
+  heap.collect_young()
+  heap.release(large)
+  for _ in 0..1000 { heap.release(heap.allocate()) }
+  expect heap.full_collections == 1 and heap.young_collections <= 12
+}
