@@ -12,3 +12,12 @@
 4. A checkpoint clears every weak reference to a dead object and none to a live one, and each watch on a dead object gets exactly one notice.
 5. Ordinary garbage never makes a console run out of memory, however long it is until the next checkpoint.
 6. Consoles that were given the same calls have the same checksum, wherever their objects lie and whenever they collected. A difference that a script could read changes it.
+
+## Other rules
+- An allocation fails exactly when the observable objects and the new one wouldn't fit together. A failed call changes nothing that a script can see.
+- A heap's size is rounded down to whole 8-byte words, and has to be under 32 GiB. A heap can have 2^32 roots at once.
+- A cleared weak link reads the same as one that was never set.
+- An object can have several watches, and each gets its own notice. A watch lasts until it's delivered or canceled, whatever becomes of the object that asked for it.
+- The checksum depends on the order in which objects were born, and on how many roots and watches have been made. So it compares consoles that were given the same calls, and not two heaps that were built in different ways. It catches accidents, and wouldn't stop a cheat.
+- A copy of a heap is a snapshot, in which the original's roots and watches work. Using them with an unrelated heap isn't detected.
+- In a lobby, a console that runs out of memory leaves for good, and the others play on. `play` fails with `OutOfMemory` once none is left.

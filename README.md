@@ -1,2 +1,96 @@
 # lockstep
-A garbage collector whose weak references and cleanup notices behave identically on every player's machine, even when their heaps fill and collect at different times. SPEC.md describes it, and NOTES.md has its rules.
+A garbage collector for scripts that run in step on several machines. Its weak references and cleanup notices behave identically on all of them, even when their heaps fill and collect at different times.
+
+- A **private collection** happens whenever one console needs room. It keeps everything that a script could still observe, even through weak links, and frees the rest.
+- A **checkpoint** is a call that every console makes at the same point, such as every 600th frame. It clears the weak links to dead objects, and returns their notices in the order they were asked for.
+
+## Using it
+Add the package with `stet add DIR games/lockstep`, where DIR is this folder.
+
+```stet
+import games/lockstep { ScriptHeap }
+
+fn main() {
+  var heap = ScriptHeap.new(64 * 1024)  // Each console chooses its own size, in bytes.
+  radar = heap.allocate(links: 1)
+  ship = heap.allocate(numbers: 1)
+  heap.set_number(ship, 0, 100)
+  heap.set_weak_link(radar, 0, ship)
+  _ = heap.watch(ship, tag: 7)
+  heap.release(ship)
+
+  heap.collect()  // No script can tell whether this happened.
+  if heap.follow(radar, 0) is some(seen) {
+    Console.print("still there, with {heap.number(seen, 0)} health")
+    heap.release(seen)  // Release every root that a call returns.
+  }
+
+  for notice in heap.checkpoint() { Console.print("notice {notice.tag}") }
+  if heap.follow(radar, 0) is none { Console.print("gone") }
+}
+```
+That prints `still there, with 100 health`, `notice 7` and `gone`.
+
+An object has a fixed count of links and of 64-bit numbers, and takes 8 bytes for each, plus 8. Your program holds objects by `Root`s and never sees an address.
+
+| Call | What it does |
+|-|-|
+| `allocate(links, numbers)` | Makes an object, and returns a root for it. |
+| `release(root)`, `duplicate(root)` | Gives up a root, or makes another for the same object. |
+| `number`, `set_number` | Reads or writes a number. |
+| `set_link`, `set_weak_link` | Writes a link. `set_link` with `none` empties it. |
+| `follow(object, index)` | Reads either kind of link, and returns a new root or none. |
+| `is_same_object`, `link_count`, `number_count` | Compares two roots' objects, or gives an object's size. |
+| `watch(object, tag)`, `cancel(watch)` | Asks for a notice of an object's death, or withdraws that. |
+| `checkpoint()` | Clears the weak links to dead objects, and returns the notices. |
+| `collect_young()`, `collect()` | Collects privately now, as in a frame with time to spare. `allocate` does that by itself too. |
+| `checksum()` | Hashes all that a script could observe, for comparing consoles. |
+
+A released root or a bad index fails the same way on every console. Only `OutOfMemory` and the statistics (`used_bytes()`, `young_collections` and `full_collections`) differ between consoles, so never let a script see those. A console that runs out of memory has to leave the game. Objects that only weak links lead to take up memory until the next checkpoint, so have one often enough for your smallest console.
+
+## Comparing consoles
+A `Lobby` plays your game on several simulated consoles. After each frame it compares their checksums and their copies of your own state, and fails with `Desync` if any differ.
+
+```stet
+import games/lockstep { ScriptHeap }
+import games/lockstep/lobby { Lobby }
+
+fn main() {
+  var lobby = Lobby.new([ScriptHeap.new(100), ScriptHeap.new(1 << 20)], 0)
+  checksum = lobby.play((edit heap, edit score) => {
+    for _ in 0..1000 { heap.release(heap.allocate(numbers: 4)) }
+    score += 1
+  })
+
+  Console.print("in step at {checksum.hex(16)}")
+}
+```
+demo/main.stet is a whole small game on four consoles. Build it with `stet build demo/main.stet -o tmp/demo`, and run tmp/demo.
+
+## Speed and memory
+The collector is generational, and slides survivors together, so objects can fill the whole heap. bench/main.stet gave these times on one x86-64 core, beside a million live objects (40 MB):
+
+| | 42 MB heap | 440 MB heap |
+|-|-:|-:|
+| Allocating and recovering a temporary | 9 ns | 9 ns |
+| The same, for a node of a short-lived tree | 15 ns | 20 ns |
+| The same, when one in 16 lasts for some frames | 70 ns | 12 ns |
+| A full private collection | 40 ms | 35 ms |
+| A checkpoint, with 1.3 million notices | 80 ms | 80 ms |
+| A checksum | 45 ms | 45 ms |
+
+The last three visit every live object without a break, so a large game should space out its checkpoints and checksums. Short-lived garbage only needs young collections, which kept a frame of 20,000 such objects under 1 ms.
+
+The collector's own tables are on top of the size that you give. They take 2.4% of the heap, as much again during a checksum, about 24 bytes for each root and each waiting watch, and up to 4 bytes for each object and each link in lists of work.
+
+## What's proved and what's tested
+Proved:
+- `allocate`, `collect` and `collect_young` never run the step that clears weak links or the one that delivers notices.
+- Notices come in the order of their watches. Each watch whose object is recorded as freed gets one notice, with its tag, and then stops waiting. A canceled watch gets none, and the others keep waiting.
+- `cancel` answers only by whether the watch is still waiting, and not by whether its object has been freed. Updating the watches after a collection loses and reorders none.
+- Packing a header or a link into a word loses nothing.
+- A lobby's comparison only passes if all the consoles that are still playing have the same checksum.
+
+Finding the live objects, moving them, the roots and the checksum are only tested, and so is the main promise, that consoles agree. Generated and long random scripts run on heaps of many sizes. Each answer is compared with a model that never frees anything, including exactly when memory runs out, and the checksums are compared after every call. test/large.stet plays a game with a million objects on three consoles.
+
+Indexes and arithmetic that aren't proved safe are checked at run time.
