@@ -7,7 +7,6 @@
 
 pub module
 
-import hint
 import ./core/digest { Digest }
 import ./core/layout { Address, Shape, first_address, nowhere, strong_link, weak_link }
 import ./core/roots { Roots }
@@ -78,7 +77,6 @@ pub fn ScriptHeap.allocate(edit self, links: Size = 0, numbers: Size = 0) -> Roo
 }
 
 fn ScriptHeap.make_room(edit self, words: Int) {
-  hint.no_inline()
   if @space.top > @space.young_start { @collect_young() }
   if @space.free_words() < max(words, @low_words) { @collect() }
   if @space.free_words() < words { fail OutOfMemory {} }
