@@ -44,7 +44,7 @@ fn Trial.apply(edit self, step: Step) {
     :allocate_large(links, numbers) => @allocate(links, numbers)
     :release(root) => if pick(root, @roots.size) is some(at) {
       @heap.release(@roots.remove(at))
-      @model.roots.remove(at)
+      @model.release(at)
     }
     :release_if_many(root) => if @roots.size > 8 { @apply(:release(root)) }
     :duplicate(root) => if pick(root, @roots.size) is some(at) {
@@ -82,6 +82,7 @@ fn Trial.apply(edit self, step: Step) {
       @model.watches[at].is_waiting = false
     }
     :checkpoint => {
+      expect @heap.checksum() == @model.checksum()
       due = @model.checkpoint()
       expect @heap.checkpoint()
         == due.map(at => Notice { watch: @watches[at], tag: @model.watches[at].tag })
@@ -126,7 +127,7 @@ fn Trial.hold(edit self, root: Root, id: Int) {
   }
 
   @roots.push(root)
-  @model.roots.push(id)
+  @model.hold(id)
 }
 
 // Reads all that a script could, and compares it with the model.
@@ -157,6 +158,7 @@ fn run(steps: [Step], memory: Int, nursery: Int, skips_collects: Bool) -> List<u
     if not trial.has_run_out { checksums.push(trial.heap.checksum()) }
   }
 
+  expect trial.heap.checksum() == trial.model.checksum()
   trial.read_everything()
   checksums
 }
@@ -186,7 +188,8 @@ fn long_script(seed: u64, size: Int) -> List<Step> {
       22 => :allocate_large(b % 80, c % 80)
       23..=24 => :duplicate(a)
       25..=36 => :follow(a, b)
-      37..=44 => :set_number(a, b, rng.below(1000) - 500)
+      37..=42 => :set_number(a, b, rng.below(1000) - 500)
+      43..=44 => :set_number(a, b, Int.wrap(rng.next()) >> (c % 40))
       45..=64 => :set_link(a, b, c)
       65..=79 => :set_weak_link(a, b, c)
       80..=82 => :empty_link(a, b)
