@@ -67,7 +67,7 @@ pub fn ScriptHeap.new(memory: Memory, nursery: Memory = default_nursery) -> Scri
 }
 
 // Makes an object whose links are empty and whose numbers are 0. It collects first if it has to.
-pub fn ScriptHeap.allocate(edit self, links: Size = 0, numbers: Size = 0) -> Root
+pub inline fn ScriptHeap.allocate(edit self, links: Size = 0, numbers: Size = 0) -> Root
     fails OutOfMemory {
   claim Space.clear_weak_links never called and Watches.take_notices never called
 
@@ -90,10 +90,10 @@ fn ScriptHeap.reset_low_words(edit self) {
 }
 
 // Gives up a root. Each one that a call returns has to be released, or its object never dies.
-pub fn ScriptHeap.release(edit self, root: Root) fails Released { @roots.release(root) }
+pub inline fn ScriptHeap.release(edit self, root: Root) fails Released { @roots.release(root) }
 
 // Returns a second root for the same object, which is released separately.
-pub fn ScriptHeap.duplicate(edit self, root: Root) -> Root fails Released {
+pub inline fn ScriptHeap.duplicate(edit self, root: Root) -> Root fails Released {
   @roots.add(@roots.address_of(root))
 }
 
@@ -109,23 +109,24 @@ pub fn ScriptHeap.number_count(self, object: Root) -> Size fails Released {
   @space.shape(@roots.address_of(object)).numbers
 }
 
-pub fn ScriptHeap.number(self, object: Root, index: Int) -> Int fails Released | NoSuchSlot {
+pub inline fn ScriptHeap.number(self, object: Root, index: Int) -> Int fails Released | NoSuchSlot {
   @space.number(@roots.address_of(object), index)
 }
 
-pub fn ScriptHeap.set_number(edit self, object: Root, index: Int, value: Int)
+pub inline fn ScriptHeap.set_number(edit self, object: Root, index: Int, value: Int)
     fails Released | NoSuchSlot {
   @space.set_number(@roots.address_of(object), index, value)
 }
 
 // Returns a new root for a link's target, or none if the link is empty or has been cleared.
-pub fn ScriptHeap.follow(edit self, object: Root, index: Int) -> Root? fails Released | NoSuchSlot {
+pub inline fn ScriptHeap.follow(edit self, object: Root, index: Int) -> Root?
+    fails Released | NoSuchSlot {
   target = @space.target(@roots.address_of(object), index)
   if target == nowhere { none } else { @roots.add(target) }
 }
 
 // Makes a link keep `target` alive, or empties the link if that's none.
-pub fn ScriptHeap.set_link(edit self, object: Root, index: Int, target: Root?)
+pub inline fn ScriptHeap.set_link(edit self, object: Root, index: Int, target: Root?)
     fails Released | NoSuchSlot {
   holder = @roots.address_of(object)
   address = if target is some(root) { @roots.address_of(root) } else { nowhere }
@@ -133,7 +134,7 @@ pub fn ScriptHeap.set_link(edit self, object: Root, index: Int, target: Root?)
 }
 
 // Makes a link lead to `target` until a checkpoint finds that object dead, and clears the link.
-pub fn ScriptHeap.set_weak_link(edit self, object: Root, index: Int, target: Root)
+pub inline fn ScriptHeap.set_weak_link(edit self, object: Root, index: Int, target: Root)
     fails Released | NoSuchSlot {
   @space.set_link(@roots.address_of(object), index, weak_link(@roots.address_of(target)))
 }

@@ -20,47 +20,57 @@ Released is Shown {
   fn text(self) -> Text { "the root has been released" }
 }
 
-// Entries are reused and serials aren't, which is how a released Root is recognized.
+// Entries are reused and serials aren't, which is how a released Root is recognized. Serials are
+// positive. In place of one, a vacant entry has the complement of the next vacant entry's index.
 type Entry { serial: Int, address: Address, is_recent: Bool }
-
-const vacant_serial = 0
 
 pub type Roots {
   entries: List<Entry> = [],
-  vacant: List<u32> = [],
+  // The chain of vacant entries starts with the one that was released last, and ends at
+  // `entries.size`.
+  first_vacant: Int = 0,
   // The entries that have been filled since the last promotion. No other can hold a young object.
   recent: List<u32> = [],
-  last_serial: Int = vacant_serial,
+  last_serial: Int = 0,
 }
 
 pub fn Roots.new() -> Roots { Roots {} }
 
-pub fn Roots.add(edit self, address: Address) -> Root {
-  index = @vacant.pop() else { @add_entry() }
-  if not @entries[index].is_recent { @recent.push(index) }
-  @last_serial += 1
-  @entries[index] = Entry { serial: @last_serial, address, is_recent: true }
-  Root { index, serial: @last_serial }
+pub inline fn Roots.add(edit self, address: Address) -> Root {
+  index = @first_vacant
+  if index >= @entries.size or not @entries[index].is_recent { @prepare_entry(index) }
+
+  edit entry = @entries[index]
+  serial = @last_serial + 1
+  @first_vacant = ~entry.serial
+  @last_serial = serial
+  entry.serial = serial
+  entry.address = address
+  Root { index: u32(index), serial }
 }
 
-fn Roots.add_entry(edit self) -> u32 {
-  index = u32.of(@entries.size) else panic("a heap has at most 2^32 roots at once")
-  @entries.push(Entry { serial: vacant_serial, address: nowhere, is_recent: false })
-  index
+// Sees that the first vacant entry exists, and is listed as recent.
+fn Roots.prepare_entry(edit self, index: Int) {
+  @recent.push(u32.of(index) else panic("a heap has at most 2^32 roots at once"))
+  if index == @entries.size {
+    @entries.push(Entry { serial: ~(index + 1), address: nowhere, is_recent: true })
+  } else {
+    @entries[index].is_recent = true
+  }
 }
 
-pub fn Roots.address_of(self, root: Root) -> Address fails Released {
+pub inline fn Roots.address_of(self, root: Root) -> Address fails Released {
   entry = @entries.get(root.index) else fail Released {}
   if entry.serial != root.serial { fail Released {} }
   entry.address
 }
 
-pub fn Roots.release(edit self, root: Root) fails Released {
+pub inline fn Roots.release(edit self, root: Root) fails Released {
   _ = @address_of(root)
   edit entry = @entries[root.index]
-  entry.serial = vacant_serial
+  entry.serial = ~@first_vacant
   entry.address = nowhere
-  @vacant.push(root.index)
+  @first_vacant = root.index
 }
 
 pub fn Roots.offer_to(self, edit tracer: Tracer) {
@@ -94,9 +104,15 @@ pub fn Roots.add_to(self, edit digest: Digest, marks: Marks) {
   digest.add_int(@last_serial)
   digest.add_int(@entries.size)
   for entry in @entries {
-    digest.add_int(entry.serial)
+    digest.add_int(max(entry.serial, 0))  // A vacant entry's serial counts as 0.
     digest.add(marks.destination(entry.address))
   }
 
-  for index in @vacant { digest.add(index) }
+  var vacant = List<u32>(), next = @first_vacant
+  while next < @entries.size {
+    vacant.push(u32(next))
+    next = ~@entries[next].serial
+  }
+
+  for index in reverse vacant { digest.add(index) }
 }
