@@ -8,17 +8,18 @@
 pub module
 
 import ./core/digest { Digest }
-import ./core/layout { Address, Shape, first_address, nowhere, strong_link, weak_link }
+import ./core/layout { Address, Shape, first_address, nowhere }
 import ./core/roots { Roots }
 import ./core/space { Space }
 import ./core/tracer { Tracer }
 import ./core/watches { Watches }
+import ./core/words
 
 pub type Root = roots.Root
 pub type Watch = watches.Watch
 pub type Notice = watches.Notice
 pub type Released = roots.Released
-pub type NoSuchSlot = space.NoSuchSlot
+pub type NoSuchSlot = words.NoSuchSlot
 
 // An object takes one word, and one more for each link and each number.
 pub const word_bytes = 8
@@ -55,7 +56,7 @@ pub type ScriptHeap {
 pub fn ScriptHeap.new(memory: Memory, nursery: Memory = default_nursery) -> ScriptHeap {
   space = Space.new(memory / word_bytes)
   var heap = ScriptHeap {
-    tracer: Tracer.new(space.words.size),
+    tracer: Tracer.new(space.words.low.size),
     space,
     roots: Roots.new(),
     watches: Watches.new(),
@@ -71,16 +72,16 @@ pub inline fn ScriptHeap.allocate(edit self, links: Size = 0, numbers: Size = 0)
     fails OutOfMemory {
   claim Space.clear_weak_links never called and Watches.take_notices never called
 
-  words = 1 + links + numbers
-  if words > @space.ready_words() { @make_room(words) }
+  size = 1 + links + numbers
+  if size > @space.ready_words() { @make_room(size) }
   @roots.add(@space.allocate(Shape { links: u32(links), numbers: u32(numbers) }))
 }
 
-fn ScriptHeap.make_room(edit self, words: Int) {
+fn ScriptHeap.make_room(edit self, size: Int) {
   if @space.top > @space.young_start { @collect_young() }
-  if @space.free_words() < max(words, @low_words) { @collect() }
-  if @space.free_words() < words { fail OutOfMemory {} }
-  @space.prepare(min(words + @nursery_words, @space.free_words()))
+  if @space.free_words() < max(size, @low_words) { @collect() }
+  if @space.free_words() < size { fail OutOfMemory {} }
+  @space.prepare(min(size + @nursery_words, @space.free_words()))
 }
 
 // A heap that's nearly full of live objects waits until half of its spare room has gone, or it
@@ -102,15 +103,15 @@ pub fn ScriptHeap.is_same_object(self, a: Root, b: Root) -> Bool fails Released 
 }
 
 pub fn ScriptHeap.link_count(self, object: Root) -> Size fails Released {
-  @space.shape(@roots.address_of(object)).links
+  @space.words.shape(@roots.address_of(object)).links
 }
 
 pub fn ScriptHeap.number_count(self, object: Root) -> Size fails Released {
-  @space.shape(@roots.address_of(object)).numbers
+  @space.words.shape(@roots.address_of(object)).numbers
 }
 
 pub inline fn ScriptHeap.number(self, object: Root, index: Int) -> Int fails Released | NoSuchSlot {
-  @space.number(@roots.address_of(object), index)
+  @space.words.number(@roots.address_of(object), index)
 }
 
 pub inline fn ScriptHeap.set_number(edit self, object: Root, index: Int, value: Int)
@@ -130,13 +131,13 @@ pub inline fn ScriptHeap.set_link(edit self, object: Root, index: Int, target: R
     fails Released | NoSuchSlot {
   holder = @roots.address_of(object)
   address = if target is some(root) { @roots.address_of(root) } else { nowhere }
-  @space.set_link(holder, index, strong_link(address))
+  @space.set_link(holder, index, address, is_weak: false)
 }
 
 // Makes a link lead to `target` until a checkpoint finds that object dead, and clears the link.
 pub inline fn ScriptHeap.set_weak_link(edit self, object: Root, index: Int, target: Root)
     fails Released | NoSuchSlot {
-  @space.set_link(@roots.address_of(object), index, weak_link(@roots.address_of(target)))
+  @space.set_link(@roots.address_of(object), index, @roots.address_of(target), is_weak: true)
 }
 
 // Asks for a notice with this tag, from the checkpoint that finds the object dead. A watch doesn't
@@ -180,8 +181,8 @@ pub fn ScriptHeap.collect(edit self) {
 // watch first. Every console has to call this at the same point in its sequence of calls.
 pub fn ScriptHeap.checkpoint(edit self) -> List<Notice> {
   @begin_marking(first_address)
-  weak_slots = @tracer.mark_reachable(@space.words)
-  @space.clear_weak_links(weak_slots, @tracer.marks)
+  @tracer.mark_reachable(@space.words, @space.weak)
+  @space.clear_weak_links(@tracer.marks)
   @finish_full_collection()
   @watches.take_notices()
 }

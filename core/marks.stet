@@ -39,6 +39,11 @@ pub fn Marks.has(self, address: Address) -> Bool {
   ((@bits[address / 64] >> (address % 64)) & 1) == 1
 }
 
+// The marks of one block, in which any words before `start` count as marked.
+pub inline fn Marks.block(self, block: Address) -> u64 {
+  @bits[block] | if block == @start / 64 { ~(all_ones <<% (@start % 64)) } else { 0 }
+}
+
 pub fn Marks.add(edit self, address: Address) { @bits[address / 64] |= u64(1) << (address % 64) }
 
 pub inline fn Marks.add_range(edit self, first: Address, words: Int) {

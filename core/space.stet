@@ -3,40 +3,35 @@
 //
 //     first_address      young_start        top        limit
 //     | old objects      | young objects    | zeros    | other free words |
+import bitset { BitSet }
 import ./digest { Digest }
-import ./layout {
-  Address, Shape, empty_link, first_address, is_remembered, retargeted, target_of, with_remembered,
-}
+import ./layout { Address, Shape, first_address, is_wide, narrow_number }
 import ./marks { Marks }
 import ./tracer { Tracer }
-
-// The object doesn't have a link or a number with that index.
-pub type NoSuchSlot = link(Int) | number(Int)
-
-NoSuchSlot is Shown {
-  fn text(self) -> Text {
-    match self {
-      :link(index) => "the object has no link {index}"
-      :number(index) => "the object has no number {index}"
-    }
-  }
-}
+import ./weak { WeakLinks }
+import ./words { Words }
 
 pub type Space {
-  pub readonly words: List<u64>,
+  pub readonly words: Words,
+  pub readonly weak: WeakLinks,
   pub readonly young_start: Address = first_address,
   pub readonly top: Address = first_address,
   limit: Address = first_address,
   // Has each link of an old object that may lead to a young one, once. Weak links are here too.
   remembered: List<Address> = [],
+  remembered_set: BitSet,
 }
 
 pub fn Space.new(capacity: Size) -> Space {
-  Space { words: List.filled(first_address + capacity, u64(0)) }
+  Space {
+    words: Words.new(first_address + capacity),
+    weak: WeakLinks.new(),
+    remembered_set: BitSet.new(),
+  }
 }
 
 pub fn Space.used_words(self) -> Int { Int(@top) - first_address }
-pub fn Space.free_words(self) -> Int { @words.size - @top }
+pub fn Space.free_words(self) -> Int { @words.low.size - @top }
 
 // The words that can be allocated without calling `prepare` again.
 pub fn Space.ready_words(self) -> Int { Int(@limit) - @top }
@@ -45,60 +40,53 @@ pub fn Space.prepare(edit self, words: Size) {
   require words <= @free_words()
 
   @limit = u32(@top + words)
-  @words[@top..@limit].fill(0)
+  @words.low[@top..@limit].fill(0)
+  @weak.cover(@limit)
 }
 
-pub fn Space.allocate(edit self, shape: Shape) -> Address {
+pub inline fn Space.allocate(edit self, shape: Shape) -> Address {
   require shape.words() <= @ready_words()
 
   object = @top
-  @words[object] = shape.header()
+  @words.start_object(object, shape)
   @top = u32(object + shape.words())
   object
 }
 
-pub fn Space.shape(self, object: Address) -> Shape { Shape.of_header(@words[object]) }
-
-fn Space.link_slot(self, object: Address, index: Int) -> Int {
-  if not 0 <= index < @shape(object).links { fail NoSuchSlot.link(index) }
-  Int(object) + 1 + index
+pub inline fn Space.set_number(edit self, object: Address, index: Int, value: Int) {
+  @words.set_number(object, index, value)
 }
 
-fn Space.number_slot(self, object: Address, index: Int) -> Int {
-  shape = @shape(object)
-  if not 0 <= index < shape.numbers { fail NoSuchSlot.number(index) }
-  Int(object) + 1 + shape.links + index
+pub inline fn Space.target(self, object: Address, index: Int) -> Address {
+  @words.low[@words.link_slot(object, index)]
 }
 
-pub fn Space.number(self, object: Address, index: Int) -> Int {
-  Int.wrap(@words[@number_slot(object, index)])
+pub inline fn Space.set_link(
+  edit self,
+  object: Address,
+  index: Int,
+  target: Address,
+  is_weak: Bool,
+) {
+  slot = @words.link_slot(object, index)
+  @words.low[slot] = target
+  @weak.set(slot, is_weak)
+  if object < @young_start <= target { @remember(u32(slot)) }
 }
 
-pub fn Space.set_number(edit self, object: Address, index: Int, value: Int) {
-  @words[@number_slot(object, index)] = u64.wrap(value)
+fn Space.remember(edit self, slot: Address) {
+  if @remembered_set.add(slot) { @remembered.push(slot) }
 }
 
-pub fn Space.target(self, object: Address, index: Int) -> Address {
-  target_of(@words[@link_slot(object, index)])
-}
-
-pub fn Space.set_link(edit self, object: Address, index: Int, link: u64) {
-  slot = @link_slot(object, index)
-  if object >= @young_start {
-    @words[slot] = link
-    return
-  }
-
-  was_remembered = is_remembered(@words[slot])
-  leads_to_young = target_of(link) >= @young_start
-  if leads_to_young and not was_remembered { @remembered.push(u32(slot)) }
-  @words[slot] = with_remembered(link, was_remembered or leads_to_young)
+fn Space.forget_remembered(edit self) {
+  for slot in @remembered { @remembered_set.remove(slot) }
+  @remembered.clear()
 }
 
 // A collection of the young objects assumes that all the old ones are observable.
 pub fn Space.offer_to(self, edit tracer: Tracer) {
   if tracer.marks.covers_whole_heap() { return }
-  for slot in @remembered { tracer.reach(target_of(@words[slot])) }
+  for slot in @remembered { tracer.reach(@words.low[slot]) }
 }
 
 // How many words the next collection of the young objects will look at, if it comes now.
@@ -106,41 +94,36 @@ pub fn Space.backlog(self) -> Int { Int(@top) - @young_start + @remembered.size 
 
 // Makes all the young objects old.
 pub fn Space.promote(edit self) {
-  for slot in @remembered { @words[slot] = with_remembered(@words[slot], false) }
-  @remembered.clear()
+  @forget_remembered()
   @young_start = @top
 }
 
-// Empties each of these weak links whose target isn't marked.
-pub fn Space.clear_weak_links(edit self, weak_slots: [Address], marks: Marks) {
-  for slot in weak_slots {
-    if not marks.has(target_of(@words[slot])) { @words[slot] = empty_link }
-  }
-}
+// Empties each weak link in a marked object whose target isn't marked.
+pub fn Space.clear_weak_links(edit self, marks: Marks) { @weak.clear_dead(edit @words.low, marks) }
 
 // Frees the words that aren't marked, by sliding the marked objects down over them.
 pub fn Space.compact(edit self, marks: Marks) {
   if marks.covers_whole_heap() {
-    @remembered.clear()
+    @forget_remembered()
     @young_start = first_address
   }
 
-  for slot in @remembered {
-    @words[slot] = with_remembered(relocated(@words[slot], marks), true)
-  }
+  for slot in @remembered { @words.low[slot] = marks.destination(@words.low[slot]) }
+  @weak.relocate(marks)
 
   var from = marks.next(marks.start), to = marks.start
   while from < marks.end {
-    header = @words[from]
-    shape = Shape.of_header(header)
+    header = @words.low[from]
+    shape = @words.shape(from)
     size = u32(shape.words())
-    @words[to] = header
+    @words.low[to] = header
     for offset in 1..1 + shape.links {
-      @words[to + offset] = relocated(@words[from + offset], marks)
+      @words.low[to + offset] = marks.destination(@words.low[from + offset])
     }
 
     if from != to {
-      for offset in 1 + shape.links..size { @words[to + offset] = @words[from + offset] }
+      for offset in 1 + shape.links..size { @words.low[to + offset] = @words.low[from + offset] }
+      if is_wide(header) { @words.move_high_halves(from, to, shape) }
     }
 
     to += size
@@ -151,20 +134,23 @@ pub fn Space.compact(edit self, marks: Marks) {
   @limit = to
 }
 
-inline fn relocated(link: u64, marks: Marks) -> u64 {
-  retargeted(link, marks.destination(target_of(link)))
-}
-
 // Adds the marked objects, as they would be after `compact`.
 pub fn Space.add_to(self, edit digest: Digest, marks: Marks) {
   var object = marks.next(marks.start)
   while object < marks.end {
-    shape = @shape(object)
+    shape = @words.shape(object)
     (numbers, end) = (object + 1 + shape.links, u32(object + shape.words()))
-    digest.add(shape.header())
-    for link in @words[object + 1..numbers] { digest.add(relocated(link, marks)) }
+    digest.add(u64(shape.links) | (u64(shape.numbers) << 32))
+    for slot in object + 1..numbers {
+      digest.add((u64(marks.destination(@words.low[slot])) << 2) | u64(Int(@weak.has(slot))))
+    }
 
-    for number in @words[numbers..end] { digest.add(number) }
+    if is_wide(@words.low[object]) {
+      for slot in numbers..end { digest.add_int(@words.wide_number_at(slot)) }
+    } else {
+      for low in @words.low[numbers..end] { digest.add_int(narrow_number(low)) }
+    }
+
     object = marks.next(end)
   }
 }

@@ -1,7 +1,9 @@
 // Finds the objects that can be reached from a set of starting points. It doesn't recurse, so a
 // chain can be as long as the heap.
-import ./layout { Address, Shape, is_weak, target_of }
+import ./layout { Address }
 import ./marks { Marks }
+import ./weak { WeakLinks }
+import ./words { Words }
 
 // A pending object has only its header marked, and its links haven't been followed yet.
 pub type Tracer {
@@ -26,7 +28,7 @@ pub inline fn Tracer.reach(edit self, object: Address) {
   }
 }
 
-inline fn Tracer.next(edit self, words: [u64]) -> Address? {
+inline fn Tracer.next(edit self, words: [u32]) -> Address? {
   while @entered - @left < ring_size and @pending.pop() is some(object) {
     words.prefetch(object)
     words.prefetch(Int(object) + 4)  // A small object often straddles two cache lines.
@@ -41,26 +43,19 @@ inline fn Tracer.next(edit self, words: [u64]) -> Address? {
 
 // Marks all that a script could come to from the starting points. It can follow a weak link until a
 // checkpoint clears it, so here a weak link is as good as a strong one.
-pub fn Tracer.mark_observable(edit self, words: [u64]) {
-  while @next(words) is some(object) {
-    shape = Shape.of_header(words[object])
-    @marks.add_range(object, shape.words())
-    for link in words[object + 1..object + 1 + shape.links] { @reach(target_of(link)) }
-  }
+pub fn Tracer.mark_observable(edit self, words: Words) { @mark(words, _ => true) }
+
+// Marks all that strong links lead to from the starting points.
+pub fn Tracer.mark_reachable(edit self, words: Words, weak: WeakLinks) {
+  @mark(words, slot => not weak.has(slot))
 }
 
-// Marks all that strong links lead to from the starting points, and returns the address of each
-// weak link in those objects.
-pub fn Tracer.mark_reachable(edit self, words: [u64]) -> List<Address> {
-  var weak_slots = List<Address>()
-  while @next(words) is some(object) {
-    shape = Shape.of_header(words[object])
+inline fn Tracer.mark(edit self, words: Words, is_followed: fn(Address) -> Bool) {
+  while @next(words.low) is some(object) {
+    shape = words.shape(object)
     @marks.add_range(object, shape.words())
     for slot in object + 1..object + 1 + shape.links {
-      link = words[slot]
-      if is_weak(link) { weak_slots.push(slot) } else { @reach(target_of(link)) }
+      if is_followed(slot) { @reach(words.low[slot]) }
     }
   }
-
-  weak_slots
 }
