@@ -9,6 +9,7 @@ pub module
 
 import ./core/digest { Digest }
 import ./core/layout { Address, Shape, first_address, nowhere }
+import ./core/marks { Marks }
 import ./core/roots { Roots }
 import ./core/space { Space }
 import ./core/tracer { Tracer }
@@ -42,7 +43,6 @@ pub type ScriptHeap {
   space: Space,
   roots: Roots,
   watches: Watches,
-  tracer: Tracer,
   nursery_words: Size,
   // If collecting the young objects leaves less than this free, the old ones are collected too.
   low_words: Size = 0,
@@ -54,10 +54,8 @@ pub type ScriptHeap {
 // `nursery` is how many bytes are allocated between collections of the young objects, if there's
 // room. Consoles needn't agree on either size.
 pub fn ScriptHeap.new(memory: Memory, nursery: Memory = default_nursery) -> ScriptHeap {
-  space = Space.new(memory / word_bytes)
   var heap = ScriptHeap {
-    tracer: Tracer.new(space.words.low.size),
-    space,
+    space: Space.new(memory / word_bytes),
     roots: Roots.new(),
     watches: Watches.new(),
     nursery_words: nursery / word_bytes,
@@ -154,9 +152,7 @@ pub fn ScriptHeap.cancel(edit self, watch: Watch) -> Bool { @watches.cancel(watc
 pub fn ScriptHeap.collect_young(edit self) {
   claim Space.clear_weak_links never called and Watches.take_notices never called
 
-  @begin_marking(@space.young_start)
-  @tracer.mark_observable(@space.words)
-  @free_unmarked()
+  @free_unmarked(@mark_observable(@space.young_start))
   @young_collections += 1
 
   // A few survivors are probably temporaries that happened to be in use, and only a full collection
@@ -170,9 +166,7 @@ pub fn ScriptHeap.collect_young(edit self) {
 pub fn ScriptHeap.collect(edit self) {
   claim Space.clear_weak_links never called and Watches.take_notices never called
 
-  @begin_marking(first_address)
-  @tracer.mark_observable(@space.words)
-  @finish_full_collection()
+  @finish_full_collection(@mark_observable(first_address))
   @full_collections += 1
 }
 
@@ -180,28 +174,31 @@ pub fn ScriptHeap.collect(edit self) {
 // them. Returns the notices for all the objects that have died since the last checkpoint, oldest
 // watch first. Every console has to call this at the same point in its sequence of calls.
 pub fn ScriptHeap.checkpoint(edit self) -> List<Notice> {
-  @begin_marking(first_address)
-  @tracer.mark_reachable(@space.words, @space.weak)
-  @space.clear_weak_links(@tracer.marks)
-  @finish_full_collection()
+  marks = @tracer_from(first_address).mark_reachable(@space.words, @space.weak)
+  @space.clear_weak_links(marks)
+  @finish_full_collection(marks)
   @watches.take_notices()
 }
 
-fn ScriptHeap.begin_marking(edit self, start: Address) {
-  @tracer.marks.reset(start, @space.top)
-  @roots.offer_to(edit @tracer)
-  @space.offer_to(edit @tracer)
+fn ScriptHeap.tracer_from(self, start: Address) -> Tracer {
+  var tracer = Tracer.new(start, @space.top)
+  @roots.offer_to(edit tracer)
+  @space.offer_to(edit tracer)
+  tracer
 }
 
-fn ScriptHeap.free_unmarked(edit self) {
-  @tracer.marks.plan()
-  @roots.relocate(@tracer.marks)
-  @watches.relocate(@tracer.marks)
-  @space.compact(@tracer.marks)
+fn ScriptHeap.mark_observable(self, start: Address) -> Marks {
+  @tracer_from(start).mark_observable(@space.words)
 }
 
-fn ScriptHeap.finish_full_collection(edit self) {
-  @free_unmarked()
+fn ScriptHeap.free_unmarked(edit self, marks: Marks) {
+  @roots.relocate(marks)
+  @watches.relocate(marks)
+  @space.compact(marks)
+}
+
+fn ScriptHeap.finish_full_collection(edit self, marks: Marks) {
+  @free_unmarked(marks)
   @promote()
   @reset_low_words()
 }
@@ -217,16 +214,11 @@ fn ScriptHeap.promote(edit self) {
 pub fn ScriptHeap.checksum(self) -> u64 {
   // An object is named by where a collection would put it, which is just the total size of the
   // observable objects that were born before it. Its real address and the garbage play no part.
-  var survey = Tracer.new(@space.top)
-  survey.marks.reset(first_address, @space.top)
-  @roots.offer_to(edit survey)
-  survey.mark_observable(@space.words)
-  survey.marks.plan()
-
+  marks = @mark_observable(first_address)
   var digest = Digest.new()
-  @roots.add_to(edit digest, survey.marks)
-  @watches.add_to(edit digest, survey.marks)
-  @space.add_to(edit digest, survey.marks)
+  @roots.add_to(edit digest, marks)
+  @watches.add_to(edit digest, marks)
+  @space.add_to(edit digest, marks)
   digest.finish()
 }
 

@@ -5,92 +5,105 @@
 // garbage is skipped 64 words at a time without being read.
 import ./layout { Address, first_address, nowhere }
 
-// Block n is the 64 words from 64 * n. Only the blocks that cover `start..end` mean anything.
+// The marks are for the words in `start..end`. All earlier words count as marked, `nowhere` among
+// them, so a link can be looked up without a branch on what it leads to.
 pub type Marks {
-  bits: List<u64>,
-  // Where each block's first marked word goes.
-  destinations: List<Address>,
   pub readonly start: Address,
   pub readonly end: Address,
+  // The word that the first bit is for. It's a multiple of 64, and is before `start`.
+  pub readonly origin: Address,
+  pub readonly blocks: List<u64>,
+  // For each block of 64 words, how many marked words are between `origin` and it.
+  counts: List<u32> = [],
 }
 
 const all_ones = u64.max_value()
 
-pub fn Marks.new(words: Size) -> Marks {
-  blocks = words / 64 + 1
-  Marks {
-    bits: List.filled(blocks, u64(0)),
-    destinations: List.filled(blocks, u32(0)),
-    start: 0,
-    end: 0,
-  }
+inline fn bits_from(bit: Size) -> u64 { all_ones <<% (bit % 64) }
+
+pub fn Marks.new(start: Address, end: Address) -> Marks {
+  require first_address <= start <= end
+
+  origin = (start - 1) / 64 * 64
+  var blocks = List.filled((end - origin) / 64 + 1, u64(0))
+  blocks[0] = all_ones >> (63 - (start - 1) % 64)
+  Marks { start, end, origin, blocks }
 }
 
-// Begins again on the words in `start..end`, with none of them marked.
-pub fn Marks.reset(edit self, start: Address, end: Address) {
-  @bits[start / 64..end / 64 + 1].fill(0)
-  @start = start
-  @end = end
+pub fn Marks.covers_whole_heap(self) -> Bool { @start == first_address }
+
+// Words before the origin share its bit.
+inline fn Marks.bit_of(self, address: Address) -> Size { max(Int(address) - @origin, 0) }
+
+pub inline fn Marks.has(self, address: Address) -> Bool {
+  bit = @bit_of(address)
+  ((@blocks[bit / 64] >> (bit % 64)) & 1) == 1
 }
 
-pub fn Marks.covers_whole_heap(self) -> Bool { @start <= first_address }
-
-pub fn Marks.has(self, address: Address) -> Bool {
-  ((@bits[address / 64] >> (address % 64)) & 1) == 1
+pub inline fn Marks.add(edit self, address: Address) {
+  bit = @bit_of(address)
+  @blocks[bit / 64] |= u64(1) << (bit % 64)
 }
 
-// The marks of one block, in which any words before `start` count as marked.
-pub inline fn Marks.block(self, block: Address) -> u64 {
-  @bits[block] | if block == @start / 64 { ~(all_ones <<% (@start % 64)) } else { 0 }
-}
+pub inline fn Marks.add_range(edit self, from: Address, words: Size) {
+  require from >= @start, words > 0
 
-pub fn Marks.add(edit self, address: Address) { @bits[address / 64] |= u64(1) << (address % 64) }
-
-pub inline fn Marks.add_range(edit self, first: Address, words: Int) {
-  require words > 0
-
-  last = Int(first) + words - 1
-  from_first = all_ones <<% (first % 64)
+  first = @bit_of(from)
+  last = first + words - 1
   up_to_last = all_ones >> (63 - last % 64)
   if first / 64 == last / 64 {
-    @bits[first / 64] |= from_first & up_to_last
+    @blocks[first / 64] |= bits_from(first) & up_to_last
   } else {
-    @bits[first / 64] |= from_first
-    @bits[first / 64 + 1..last / 64].fill(all_ones)
-    @bits[last / 64] |= up_to_last
+    @blocks[first / 64] |= bits_from(first)
+    @blocks[first / 64 + 1..last / 64].fill(all_ones)
+    @blocks[last / 64] |= up_to_last
   }
 }
 
-// Returns the first marked word at or after `from`, or `end` if there's none.
-pub inline fn Marks.next(self, from: Address) -> Address {
-  var block = from / 64
-  var bits = @bits[block] & (all_ones <<% (from % 64))
+// Calls `visit` with the start and end of each unbroken run of marked words in `from..to`.
+pub inline fn Marks.each_run(self, from: Address, to: Address, visit: fn(Address, Address)) {
+  var at = @next(from, to, is_marked: true)
+  while at < to {
+    end = @next(at, to, is_marked: false)
+    visit(at, end)
+    at = @next(end, to, is_marked: true)
+  }
+}
+
+// Returns the first word in `from..to` that's marked or unmarked, or `to` if there's none.
+inline fn Marks.next(self, from: Address, to: Address, is_marked: Bool) -> Address {
+  flip = if is_marked { 0 } else { all_ones }
+  (first, last) = (@bit_of(from), @bit_of(to))
+  var block = first / 64
+  var bits = (@blocks[block] ^ flip) & bits_from(first)
   while bits == 0 {
-    if block >= @end / 64 { return @end }
+    if block >= last / 64 { return to }
     block += 1
-    bits = @bits[block]
+    bits = @blocks[block] ^ flip
   }
 
-  u32(block * 64 + bits.trailing_zeros())
+  u32(min(@origin + block * 64 + bits.trailing_zeros(), to))
 }
 
 // Works out where the marked words go.
-pub fn Marks.plan(edit self) {
-  var next = @start
-  for block in @start / 64..=@end / 64 {
-    @destinations[block] = next
-    next += u32(@bits[block].count_ones())
+pub simd fn Marks.plan(edit self) {
+  var counts = List.filled(@blocks.size, u32(0)), count: u32 = 0
+  for block, bits in @blocks {
+    counts[block] = count
+    count += u32(bits.count_ones())
   }
+
+  @counts = counts
 }
 
 // Returns where a marked word goes, once `plan` has run. Words before `start` stay where they are.
 pub inline fn Marks.destination(self, address: Address) -> Address {
-  if address < @start { return address }
-  earlier = @bits[address / 64] & ~(all_ones <<% (address % 64))
-  @destinations[address / 64] + u32(earlier.count_ones())
+  bit = @bit_of(address)
+  earlier = @blocks[bit / 64] & ~bits_from(bit)
+  u32(Int(address) - bit + @counts[bit / 64] + earlier.count_ones())
 }
 
 // Like `destination`, for an object that may not survive. It returns `nowhere` if it doesn't.
 pub inline fn Marks.destination_if_kept(self, object: Address) -> Address {
-  if object < @start or @has(object) { @destination(object) } else { nowhere }
+  if @has(object) { @destination(object) } else { nowhere }
 }

@@ -102,7 +102,7 @@ pub fn Space.promote(edit self) {
 pub fn Space.clear_weak_links(edit self, marks: Marks) { @weak.clear_dead(edit @words.low, marks) }
 
 // Frees the words that aren't marked, by sliding the marked objects down over them.
-pub fn Space.compact(edit self, marks: Marks) {
+pub simd fn Space.compact(edit self, marks: Marks) {
   if marks.covers_whole_heap() {
     @forget_remembered()
     @young_start = first_address
@@ -111,24 +111,11 @@ pub fn Space.compact(edit self, marks: Marks) {
   for slot in @remembered { @words.low[slot] = marks.destination(@words.low[slot]) }
   @weak.relocate(marks)
 
-  var from = marks.next(marks.start), to = marks.start
-  while from < marks.end {
-    header = @words.low[from]
-    shape = @words.shape(from)
-    size = u32(shape.words())
-    @words.low[to] = header
-    for offset in 1..1 + shape.links {
-      @words.low[to + offset] = marks.destination(@words.low[from + offset])
-    }
-
-    if from != to {
-      for offset in 1 + shape.links..size { @words.low[to + offset] = @words.low[from + offset] }
-      if is_wide(header) { @words.move_high_halves(from, to, shape) }
-    }
-
-    to += size
-    from = marks.next(from + size)
-  }
+  var to = marks.start
+  marks.each_run(marks.start, marks.end, (from, end) => {
+    @words.slide(from, end, to, marks)
+    to += end - from
+  })
 
   @top = to
   @limit = to
@@ -136,8 +123,12 @@ pub fn Space.compact(edit self, marks: Marks) {
 
 // Adds the marked objects, as they would be after `compact`.
 pub fn Space.add_to(self, edit digest: Digest, marks: Marks) {
-  var object = marks.next(marks.start)
-  while object < marks.end {
+  marks.each_run(marks.start, marks.end, (from, to) => @add_run_to(edit digest, from, to, marks))
+}
+
+fn Space.add_run_to(self, edit digest: Digest, from: Address, to: Address, marks: Marks) {
+  var object = from
+  while object < to {
     shape = @words.shape(object)
     (numbers, end) = (object + 1 + shape.links, u32(object + shape.words()))
     digest.add(u64(shape.links) | (u64(shape.numbers) << 32))
@@ -151,6 +142,6 @@ pub fn Space.add_to(self, edit digest: Digest, marks: Marks) {
       for low in @words.low[numbers..end] { digest.add_int(narrow_number(low)) }
     }
 
-    object = marks.next(end)
+    object = end
   }
 }

@@ -18,11 +18,13 @@ pub type Tracer {
 
 const ring_size = 16
 
-pub fn Tracer.new(words: Size) -> Tracer { Tracer { marks: Marks.new(words) } }
+pub fn Tracer.new(start: Address, end: Address) -> Tracer {
+  Tracer { marks: Marks.new(start, end) }
+}
 
 // Adds a starting point. An address before the marks' start is ignored, as `nowhere` always is.
 pub inline fn Tracer.reach(edit self, object: Address) {
-  if object >= @marks.start and not @marks.has(object) {
+  if not @marks.has(object) {
     @marks.add(object)
     @pending.push(object)
   }
@@ -43,14 +45,14 @@ inline fn Tracer.next(edit self, words: [u32]) -> Address? {
 
 // Marks all that a script could come to from the starting points. It can follow a weak link until a
 // checkpoint clears it, so here a weak link is as good as a strong one.
-pub fn Tracer.mark_observable(edit self, words: Words) { @mark(words, _ => true) }
+pub fn Tracer.mark_observable(take self, words: Words) -> Marks { @mark(words, _ => true) }
 
 // Marks all that strong links lead to from the starting points.
-pub fn Tracer.mark_reachable(edit self, words: Words, weak: WeakLinks) {
+pub fn Tracer.mark_reachable(take self, words: Words, weak: WeakLinks) -> Marks {
   @mark(words, slot => not weak.has(slot))
 }
 
-inline fn Tracer.mark(edit self, words: Words, is_followed: fn(Address) -> Bool) {
+inline fn Tracer.mark(take self, words: Words, is_followed: fn(Address) -> Bool) -> Marks {
   while @next(words.low) is some(object) {
     shape = words.shape(object)
     @marks.add_range(object, shape.words())
@@ -58,4 +60,7 @@ inline fn Tracer.mark(edit self, words: Words, is_followed: fn(Address) -> Bool)
       if is_followed(slot) { @reach(words.low[slot]) }
     }
   }
+
+  @marks.plan()
+  @marks
 }

@@ -22,8 +22,9 @@ pub inline fn WeakLinks.set(edit self, slot: Size, is_weak: Bool) {
 
 // Empties each weak link in a marked object whose target isn't marked.
 pub simd fn WeakLinks.clear_dead(edit self, edit links: [Address], marks: Marks) {
-  for block in marks.start / 64..=marks.end / 64 {
-    each_bit(block, @bits[block] & marks.block(block), slot => {
+  for at, marked in marks.blocks {
+    block = marks.origin / 64 + at
+    each_bit(block, @bits[block] & marked, slot => {
       if not marks.has(links[slot]) {
         links[slot] = nowhere
         @set(slot, false)
@@ -34,17 +35,18 @@ pub simd fn WeakLinks.clear_dead(edit self, edit links: [Address], marks: Marks)
 
 // Follows the links that move, and forgets those that are freed.
 pub simd fn WeakLinks.relocate(edit self, marks: Marks) {
-  for block in marks.start / 64..=marks.end / 64 {
+  for at, marked in marks.blocks {
+    block = marks.origin / 64 + at
     if @bits[block] == 0 { continue }
-    kept = replace(edit @bits[block], 0) & marks.block(block)
+    kept = replace(edit @bits[block], 0) & marked
     each_bit(block, kept, slot => @set(marks.destination(slot), true))
   }
 }
 
-inline fn each_bit(block: Address, bits: u64, visit: fn(Address)) {
+inline fn each_bit(block: Size, bits: u64, visit: fn(Address)) {
   var rest = bits
   while rest != 0 {
-    visit(block * 64 + u32(rest.trailing_zeros()))
+    visit(u32(block * 64 + rest.trailing_zeros()))
     rest &= rest - 1
   }
 }

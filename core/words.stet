@@ -3,6 +3,7 @@ import ./layout {
   Address, Shape, high_half, is_wide, links_in, low_half, many_links, many_numbers, narrow_number,
   numbers_in, wide_number, widened,
 }
+import ./marks { Marks }
 
 // The object doesn't have a link or a number with that index.
 pub type NoSuchSlot = link(Int) | number(Int)
@@ -93,8 +94,21 @@ fn Words.set_wide_number(edit self, object: Int, index: Int, value: Int) fails N
   @high[slot] = high_half(value)
 }
 
-// Copies the high halves that a wide object uses to the object's new address, which isn't later.
-pub fn Words.move_high_halves(edit self, from: Int, to: Int, shape: Shape) {
+// Moves the objects that fill `from..end` down to `to`, and points their links to where the marks
+// say that their targets go.
+pub inline fn Words.slide(edit self, from: Address, end: Address, to: Address, marks: Marks) {
+  var object = Int(from)
+  while object < end {
+    shape = @shape(object)
+    for edit link in @low[object + 1..object + 1 + shape.links] { link = marks.destination(link) }
+    if is_wide(@low[object]) { @move_high_halves(object, object - from + to, shape) }
+    object += shape.words()
+  }
+
+  if from != to { @low.copy_items(from, to, end - from) }
+}
+
+fn Words.move_high_halves(edit self, from: Int, to: Int, shape: Shape) {
   if shape.numbers >= many_numbers { @high[to] = shape.numbers }
   if shape.links >= many_links { @high[to + 1] = shape.links }
   @high.copy_items(from + 1 + shape.links, to + 1 + shape.links, shape.numbers)
