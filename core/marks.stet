@@ -3,6 +3,7 @@
 // Survivors slide down and keep their order, so a word's new address follows from how many marked
 // words are before it. Objects therefore need no mark bit or forwarding address of their own, and
 // garbage is skipped 64 words at a time without being read.
+import ./bits { all_ones, bits_from, has_bit, set_bit, set_bits }
 import ./layout { Address, first_address, nowhere }
 
 // The marks are for the words in `start..end`. All earlier words count as marked, `nowhere` among
@@ -17,9 +18,9 @@ pub type Marks {
   counts: List<u32> = [],
 }
 
-const all_ones = u64.max_value()
-
-inline fn bits_from(bit: Size) -> u64 { all_ones <<% (bit % 64) }
+// Work on a large heap is shared between cores in stretches of this size.
+pub const stretch_blocks = 128
+pub const stretch_words = 64 * stretch_blocks
 
 pub fn Marks.new(start: Address, end: Address) -> Marks {
   require first_address <= start <= end
@@ -35,29 +36,18 @@ pub fn Marks.covers_whole_heap(self) -> Bool { @start == first_address }
 // Words before the origin share its bit.
 inline fn Marks.bit_of(self, address: Address) -> Size { max(Int(address) - @origin, 0) }
 
-pub inline fn Marks.has(self, address: Address) -> Bool {
-  bit = @bit_of(address)
-  ((@blocks[bit / 64] >> (bit % 64)) & 1) == 1
-}
-
-pub inline fn Marks.add(edit self, address: Address) {
-  bit = @bit_of(address)
-  @blocks[bit / 64] |= u64(1) << (bit % 64)
-}
+pub inline fn Marks.has(self, address: Address) -> Bool { has_bit(@blocks, @bit_of(address)) }
+pub inline fn Marks.add(edit self, address: Address) { set_bit(edit @blocks, @bit_of(address)) }
 
 pub inline fn Marks.add_range(edit self, from: Address, words: Size) {
-  require from >= @start, words > 0
+  require from >= @start
 
-  first = @bit_of(from)
-  last = first + words - 1
-  up_to_last = all_ones >> (63 - last % 64)
-  if first / 64 == last / 64 {
-    @blocks[first / 64] |= bits_from(first) & up_to_last
-  } else {
-    @blocks[first / 64] |= bits_from(first)
-    @blocks[first / 64 + 1..last / 64].fill(all_ones)
-    @blocks[last / 64] |= up_to_last
-  }
+  set_bits(edit @blocks, @bit_of(from), words)
+}
+
+pub fn Marks.add_stretch(edit self, stretch: Size, blocks: [u64; stretch_blocks]) {
+  edit own = @blocks.chunk_up_to(stretch, stretch_blocks)
+  for at in 0..own.size { own[at] |= blocks[at] }
 }
 
 // Calls `visit` with the start and end of each unbroken run of marked words in `from..to`.

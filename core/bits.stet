@@ -1,0 +1,44 @@
+// Bitmaps in blocks of 64 bits, lowest bit first.
+
+pub const all_ones = u64.max_value()
+
+// The bits of a block from this one up.
+pub inline fn bits_from(bit: Size) -> u64 { all_ones <<% (bit % 64) }
+
+pub inline fn has_bit(blocks: [u64], bit: Size) -> Bool {
+  ((blocks[bit / 64] >> (bit % 64)) & 1) == 1
+}
+
+pub inline fn set_bit(edit blocks: [u64], bit: Size) { blocks[bit / 64] |= u64(1) << (bit % 64) }
+
+pub inline fn clear_bit(edit blocks: [u64], bit: Size) {
+  blocks[bit / 64] &= ~(u64(1) << (bit % 64))
+}
+
+pub inline fn set_bits(edit blocks: [u64], first: Size, count: Size) {
+  require count > 0
+
+  if first % 64 + count < 64 {
+    blocks[first / 64] |= ~bits_from(count) <<% (first % 64)
+    return
+  }
+
+  last = first + count - 1
+  for block in first / 64..=last / 64 {
+    from_first = if block == first / 64 { bits_from(first) } else { all_ones }
+    blocks[block] |= if block == last / 64 {
+      from_first & (all_ones >> (63 - last % 64))
+    } else {
+      from_first
+    }
+  }
+}
+
+// Calls `visit` with the number of each bit that's set in `bits`, which is the block at `block`.
+pub inline fn each_bit(block: Size, bits: u64, visit: fn(Size)) {
+  var rest = bits
+  while rest != 0 {
+    visit(block * 64 + rest.trailing_zeros())
+    rest &= rest - 1
+  }
+}
