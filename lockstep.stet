@@ -11,6 +11,7 @@ import ./core/digest { Digest }
 import ./core/layout { Address, Shape, first_address, nowhere }
 import ./core/marks { Marks }
 import ./core/roots { Roots }
+import ./core/series
 import ./core/space { Space }
 import ./core/tracer { Tracer }
 import ./core/watches { Watches }
@@ -218,7 +219,7 @@ pub fn ScriptHeap.checksum(self) -> u64 {
   var digest = Digest.new()
   @roots.add_to(edit digest, marks)
   @watches.add_to(edit digest, marks)
-  @space.add_to(edit digest, marks)
+  series.add_objects(edit digest, @space.words, @space.weak, marks)
   digest.finish()
 }
 

@@ -16,8 +16,6 @@ pub inline fn clear_bit(edit blocks: [u64], bit: Size) {
 }
 
 pub inline fn set_bits(edit blocks: [u64], first: Size, count: Size) {
-  require count > 0
-
   if first % 64 + count < 64 {
     blocks[first / 64] |= ~bits_from(count) <<% (first % 64)
     return

@@ -6,10 +6,24 @@ pub type Digest { state: u64 }
 
 pub fn Digest.new() -> Digest { Digest { state: splitmix.increment } }
 
-// Every step here can be undone, so two series that differ in just one word never collide. The slow
-// step doesn't depend on the state, which lets the processor work on several words at once.
-pub fn Digest.add(edit self, word: u64) {
-  @state = (@state.rotate_left(27) ^ splitmix.mix(word)) *% splitmix.increment
+// Every step can be undone, so two series that differ in just one word never collide. This step is
+// the slow one, and doesn't depend on the state, so it can be done ahead of time.
+pub inline fn scrambled(word: u64) -> u64 { splitmix.mix(word) }
+
+inline fn absorbed(state: u64, scrambled_word: u64) -> u64 {
+  (state.rotate_left(27) ^ scrambled_word) *% splitmix.increment
+}
+
+pub fn Digest.add(edit self, word: u64) { @state = absorbed(@state, scrambled(word)) }
+
+pub fn Digest.add_scrambled(edit self, words: [u64]) {
+  var state = @state
+  for at in 0..words.size by 8 {
+    words.prefetch(at + 256)  // Another core has just written them.
+    for word in words[at..min(at + 8, words.size)] { state = absorbed(state, word) }
+  }
+
+  @state = state
 }
 
 pub fn Digest.add_int(edit self, n: Int) { @add(u64.wrap(n)) }

@@ -16,6 +16,8 @@ pub type Marks {
   pub readonly blocks: List<u64>,
   // For each block of 64 words, how many marked words are between `origin` and it.
   counts: List<u32> = [],
+  // For each stretch, the marked object that runs into it from before, or `nowhere`.
+  straddlers: List<Address>,
 }
 
 // Work on a large heap is shared between cores in stretches of this size.
@@ -28,7 +30,13 @@ pub fn Marks.new(start: Address, end: Address) -> Marks {
   origin = (start - 1) / 64 * 64
   var blocks = List.filled((end - origin) / 64 + 1, u64(0))
   blocks[0] = all_ones >> (63 - (start - 1) % 64)
-  Marks { start, end, origin, blocks }
+  Marks {
+    start,
+    end,
+    origin,
+    blocks,
+    straddlers: List.filled(blocks.size / stretch_blocks + 1, nowhere),
+  }
 }
 
 pub fn Marks.covers_whole_heap(self) -> Bool { @start == first_address }
@@ -39,12 +47,29 @@ inline fn Marks.bit_of(self, address: Address) -> Size { max(Int(address) - @ori
 pub inline fn Marks.has(self, address: Address) -> Bool { has_bit(@blocks, @bit_of(address)) }
 pub inline fn Marks.add(edit self, address: Address) { set_bit(edit @blocks, @bit_of(address)) }
 
-pub inline fn Marks.add_range(edit self, from: Address, words: Size) {
-  require from >= @start
+pub inline fn Marks.add_object(edit self, object: Address, words: Size) {
+  require object >= @start, words > 0
 
-  set_bits(edit @blocks, @bit_of(from), words)
+  first = @bit_of(object)
+  set_bits(edit @blocks, first, words)
+  if first % stretch_words + words > stretch_words {
+    @straddlers[first / stretch_words + 1..(first + words - 1) / stretch_words + 1].fill(object)
+  }
 }
 
+// The functions on stretches are for marks that cover the whole heap.
+pub fn Marks.stretches(self) -> Size { (@end - 1) / stretch_words + 1 }
+
+pub fn Marks.bounds_of(self, stretch: Size) -> (Address, Address) {
+  (u32(max(stretch * stretch_words, @start)), u32(min((stretch + 1) * stretch_words, @end)))
+}
+
+// Returns the object that has the first word of a stretch, if that word is marked.
+pub fn Marks.first_object_in(self, stretch: Size) -> Address {
+  if @straddlers[stretch] != nowhere { @straddlers[stretch] } else { @bounds_of(stretch).0 }
+}
+
+// No object in `blocks` may run over the stretch's end.
 pub fn Marks.add_stretch(edit self, stretch: Size, blocks: [u64; stretch_blocks]) {
   edit own = @blocks.chunk_up_to(stretch, stretch_blocks)
   for at in 0..own.size { own[at] |= blocks[at] }

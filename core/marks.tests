@@ -5,7 +5,7 @@ test "the marks agree with a plain list of words" (older: u8, runs: List<(u8, u8
   var marks = Marks.new(start, end), marked = List<u32>(), at = start
   for (gap, size) in runs {
     at += gap
-    if size == 1 { marks.add(at) } else if size > 1 { marks.add_range(at, size) }
+    if size == 1 { marks.add(at) } else if size > 1 { marks.add_object(at, size) }
     for word in at..at + size { marked.push(word) }
     at += size
   }

@@ -4,8 +4,7 @@
 //     first_address      young_start        top        limit
 //     | old objects      | young objects    | zeros    | other free words |
 import bitset { BitSet }
-import ./digest { Digest }
-import ./layout { Address, Shape, first_address, is_wide, narrow_number }
+import ./layout { Address, Shape, first_address }
 import ./marks { Marks }
 import ./tracer { Tracer }
 import ./weak { WeakLinks }
@@ -119,29 +118,4 @@ pub simd fn Space.compact(edit self, marks: Marks) {
 
   @top = to
   @limit = to
-}
-
-// Adds the marked objects, as they would be after `compact`.
-pub fn Space.add_to(self, edit digest: Digest, marks: Marks) {
-  marks.each_run(marks.start, marks.end, (from, to) => @add_run_to(edit digest, from, to, marks))
-}
-
-fn Space.add_run_to(self, edit digest: Digest, from: Address, to: Address, marks: Marks) {
-  var object = from
-  while object < to {
-    shape = @words.shape(object)
-    (numbers, end) = (object + 1 + shape.links, u32(object + shape.words()))
-    digest.add(u64(shape.links) | (u64(shape.numbers) << 32))
-    for slot in object + 1..numbers {
-      digest.add((u64(marks.destination(@words.low[slot])) << 2) | u64(Int(@weak.has(slot))))
-    }
-
-    if is_wide(@words.low[object]) {
-      for slot in numbers..end { digest.add_int(@words.wide_number_at(slot)) }
-    } else {
-      for low in @words.low[numbers..end] { digest.add_int(narrow_number(low)) }
-    }
-
-    object = end
-  }
 }

@@ -53,6 +53,7 @@ pub inline fn mark_stretch(
       if not is_followed(object + 1 + index) { continue }
       near = Int(target) - start
       if not 0 <= near < stretch_words {
+        marks.blocks.prefetch(target / 64)
         far[far_count] = target
         far_count += 1
       } else if not has_bit(blocks, near) {

@@ -68,7 +68,7 @@ inline fn Tracer.mark(take self, words: Words, is_followed: pure fn(Size) -> Boo
     if @next_wave == @marks.end { break }
 
     first = @next_wave / stretch_words
-    count = min(wave_stretches, (@marks.end - 1) / stretch_words + 1 - first)
+    count = min(wave_stretches, @marks.stretches() - first)
     @add_wave(
       first,
       parallel.filled_by(
@@ -85,7 +85,7 @@ inline fn Tracer.mark(take self, words: Words, is_followed: pure fn(Size) -> Boo
 inline fn Tracer.mark_pending(edit self, words: Words, is_followed: fn(Size) -> Bool) {
   while @next(words.low) is some(object) {
     shape = words.shape(object)
-    @marks.add_range(object, shape.words())
+    @marks.add_object(object, shape.words())
 
     // No wave may start inside an object that's marked in full.
     @next_wave = max(@next_wave, u32(object + shape.words()))

@@ -2,7 +2,7 @@
 // link's 32 bits, so there's no room for that in the link. An empty link is never weak.
 import ./bits { clear_bit, each_bit, has_bit, set_bit }
 import ./layout { Address, nowhere }
-import ./marks { Marks }
+import ./marks { Marks, stretch_blocks }
 
 // The blocks line up with those of Marks.
 pub type WeakLinks { blocks: List<u64> }
@@ -16,6 +16,14 @@ pub inline fn WeakLinks.has(self, slot: Size) -> Bool { has_bit(@blocks, slot) }
 
 pub inline fn WeakLinks.set(edit self, slot: Size, is_weak: Bool) {
   if is_weak { set_bit(edit @blocks, slot) } else { clear_bit(edit @blocks, slot) }
+}
+
+// Calls `visit` with each weak link that's marked in a stretch.
+pub inline fn WeakLinks.each_marked_in(self, stretch: Size, marks: Marks, visit: fn(Address)) {
+  for at, marked in marks.blocks.chunk_up_to(stretch, stretch_blocks) {
+    block = stretch * stretch_blocks + at
+    each_bit(block, @blocks[block] & marked, slot => visit(u32(slot)))
+  }
 }
 
 // Empties each weak link in a marked object whose target isn't marked.

@@ -1,0 +1,132 @@
+// Turns the marked objects into the series of words that a checksum is taken of. That's what would
+// be in memory after a collection, with each word in 64 bits.
+//
+// A digest can only take one word after another, and that's most of a checksum's time. So other
+// cores get the words ready for it, a stretch at a time.
+import ./digest { Digest, scrambled }
+import ./layout { Address, Shape, is_wide, links_in, narrow_number, numbers_in }
+import ./marks { Marks, stretch_blocks, stretch_words }
+import ./weak { WeakLinks }
+import ./words { Words }
+
+// Old consoles compare checksums with new ones, so these two can't change.
+fn header_word(shape: Shape) -> u64 { u64(shape.links) | (u64(shape.numbers) << 32) }
+fn link_word(target: Address) -> u64 { u64(target) << 2 }
+
+const weak_flag: u64 = 1
+
+const pieces_in_batch = 6
+
+// The marks have to cover the whole heap.
+pub fn add_objects(edit digest: Digest, words: Words, weak: WeakLinks, marks: Marks) {
+  var piece = Piece.new(min(marks.end, stretch_words))
+  if marks.stretches() <= 2 * pieces_in_batch {
+    for stretch in 0..marks.stretches() {
+      piece.fill(stretch, words, weak, marks)
+      digest.add_scrambled(piece.series[..piece.size])
+    }
+
+    return
+  }
+
+  var batches = List.filled(2, List.filled(pieces_in_batch, piece))
+  _ = batches.pipeline(
+    marks.stretches().ceil_div(pieces_in_batch),
+    (number, edit batch) => {
+      batch.parallel_each(
+        (at, edit own) => own.fill(number * pieces_in_batch + at, words, weak, marks)
+      )
+      true
+    },
+    (_, edit batch) => {
+      for own in batch { digest.add_scrambled(own.series[..own.size]) }
+    },
+  )
+}
+
+// One stretch's part of the series, which is the first `size` words. The first `link_count` items
+// of `links` say which of those are links.
+type Piece { series: List<u64>, size: Size = 0, links: List<u16>, link_count: Size = 0 }
+
+// Both lists are written a row at a time, so they have a row to spare.
+const row_size = 8
+
+fn Piece.new(words: Size) -> Piece {
+  Piece {
+    series: List.filled(words + row_size, u64(0)),
+    links: List.filled(words + row_size, u16(0)),
+  }
+}
+
+simd fn Piece.fill(edit self, stretch: Size, words: Words, weak: WeakLinks, marks: Marks) {
+  (@size, @link_count) = (0, 0)
+  if stretch >= marks.stretches() { return }
+  (start, end) = marks.bounds_of(stretch)
+  marks.each_run(start, end, (from, to) => {
+    @add_run(words, if from == start { marks.first_object_in(stretch) } else { from }, from, to)
+  })
+
+  // Targets' marks are seldom in the cache. In a loop of their own, many are fetched at once.
+  edit series = @series[..]
+  for at in @links[..@link_count] {
+    series[at] = link_word(marks.destination(u32.wrap(series[at])))
+  }
+
+  first = marks.destination(start)
+  weak.each_marked_in(stretch, marks, slot => {
+    series[marks.destination(slot) - first] |= weak_flag
+  })
+
+  for at in 0..@size by row_size {
+    edit words_in_row = series[at..at + row_size]
+    var row = [u64(0); row_size]
+    for k in 0..row_size { row[k] = words_in_row[k] }
+    for k in 0..row_size { row[k] = scrambled(row[k]) }
+    for k in 0..row_size { words_in_row[k] = row[k] }
+  }
+}
+
+// Adds the words in `from..to`, with their links as they are. `first_object` has the first of them.
+inline fn Piece.add_run(edit self, words: Words, first_object: Int, from: Int, to: Int) {
+  // Each word is taken for a narrow number at first, and the others are then put right.
+  edit run = @series[@size..@size + to - from]
+  lows = words.low[from..to]
+  for at, low in lows { run[at] = u64.wrap(narrow_number(low)) }
+
+  edit links = @links[..]
+  var object = first_object - from, link_count = @link_count
+  while object < run.size {
+    if object >= 0 {
+      header = lows[object]
+      shape = Shape { links: links_in(header), numbers: numbers_in(header) }
+      if not is_wide(header) and shape.links <= row_size and object + shape.words() <= run.size {
+        run[object] = header_word(shape)
+        edit row = links[link_count..link_count + row_size]
+        for k in 0..row_size { row[k] = u16.wrap(@size + object + 1) +% u16(k) }
+        link_count += shape.links
+        object += shape.words()
+        continue
+      }
+    }
+
+    // This object is large or wide, or only partly in the run.
+    shape = words.shape(from + object)
+    first_number = (object + 1 + shape.links).clamp(0, run.size)
+    if object >= 0 { run[object] = header_word(shape) }
+    for at in max(object + 1, 0)..first_number {
+      links[link_count] = u16(@size + at)
+      link_count += 1
+    }
+
+    if is_wide(words.low[from + object]) {
+      for at in first_number..min(object + shape.words(), run.size) {
+        run[at] = u64.wrap(words.wide_number_at(from + at))
+      }
+    }
+
+    object += shape.words()
+  }
+
+  @link_count = link_count
+  @size += to - from
+}
