@@ -2,7 +2,7 @@
 // free words are after them:
 //
 //     first_address      young_start        top        limit
-//     | old objects      | young objects    | zeros    | other free words |
+//     | old objects      | young objects    | nursery  | other free words |
 import bitset { BitSet }
 import ./layout { Address, Shape, first_address }
 import ./marks { Marks }
@@ -39,7 +39,6 @@ pub fn Space.prepare(edit self, words: Size) {
   require words <= @free_words()
 
   @limit = u32(@top + words)
-  @words.low[@top..@limit].fill(0)
   @weak.cover(@limit)
 }
 
@@ -57,7 +56,11 @@ pub inline fn Space.set_number(edit self, object: Address, index: Int, value: In
 }
 
 pub inline fn Space.target(self, object: Address, index: Int) -> Address {
-  @words.low[@words.link_slot(object, index)]
+  target = @words.low[@words.link_slot(object, index)]
+
+  // The target is about to be read. If it runs into a second cache line, both are fetched at once.
+  @words.low.prefetch(Int(target) + 7)
+  target
 }
 
 pub inline fn Space.set_link(

@@ -25,7 +25,7 @@ const ring_size = 16
 
 // Enough work to be worth waking other cores for. Whatever a wave finds in later stretches of its
 // own is marked the slow way, so it shouldn't be much larger.
-const wave_stretches = 64
+const wave_stretches = 32
 
 pub fn Tracer.new(start: Address, end: Address) -> Tracer {
   marks = Marks.new(start, end)
@@ -35,9 +35,11 @@ pub fn Tracer.new(start: Address, end: Address) -> Tracer {
 
 // Adds a starting point. An address before the marks' start is ignored, as `nowhere` always is.
 pub inline fn Tracer.reach(edit self, object: Address) {
-  if not @marks.has(object) {
+  if object >= @next_wave {
     @marks.add(object)
-    if object < @next_wave { @pending.push(object) }
+  } else if not @marks.has(object) {
+    @marks.add(object)
+    @pending.push(object)
   }
 }
 

@@ -26,10 +26,12 @@ pub fn Words.new(size: Size) -> Words {
   Words { low: List.filled(size, u32(0)), high: List.filled(size, u32(0)) }
 }
 
-// Makes an object out of words whose low halves are zeros.
+// Makes an object whose links are empty and whose numbers are 0.
 pub inline fn Words.start_object(edit self, object: Address, shape: Shape) {
   header = shape.header()
-  @low[object] = header
+  edit lows = @low[object..object + shape.words()]
+  lows.fill(0)
+  lows[0] = header
   if is_wide(header) { @start_large_object(object, shape) }
 }
 

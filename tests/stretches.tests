@@ -92,10 +92,10 @@ test "a large heap agrees with the model" {
   expect scene.heap.checksum() == scene.model.checksum()
 }
 
-// A stretch is 8192 words and a wave is 64 of those, and the first object is at word 1.
+// A stretch is 8192 words and a wave is 32 of those, and the first object is at word 1.
 test "objects can start and end on the edge of a stretch, or a word to either side" {
   set_time_limit(120s)
-  (edge, offset) = (each(8192, 64 * 8192), each(-3..=1))
+  (edge, offset) = (each(8192, 32 * 8192), each(-3..=1))
   var heap = ScriptHeap.new(8 * (65 * 8192)), model = Model {}
   shapes = [(1, edge + offset - 3), (1, 1), (2, 65 * 8192 - edge - offset - 6)]
   roots = shapes.map(((links, numbers)) => {
