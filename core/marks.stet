@@ -3,7 +3,7 @@
 // Survivors slide down and keep their order, so a word's new address follows from how many marked
 // words are before it. Objects therefore need no mark bit or forwarding address of their own, and
 // garbage is skipped 64 words at a time without being read.
-import ./bits { all_ones, bits_from, has_bit, set_bit, set_bits }
+import ./bits { all_ones, bits_from, clear_bit, has_bit, set_bit, set_bits }
 import ./layout { Address, first_address, nowhere }
 
 // The marks are for the words in `start..end`. All earlier words count as marked, `nowhere` among
@@ -46,6 +46,7 @@ inline fn Marks.bit_of(self, address: Address) -> Size { max(Int(address) - @ori
 
 pub inline fn Marks.has(self, address: Address) -> Bool { has_bit(@blocks, @bit_of(address)) }
 pub inline fn Marks.add(edit self, address: Address) { set_bit(edit @blocks, @bit_of(address)) }
+pub fn Marks.remove(edit self, address: Address) { clear_bit(edit @blocks, @bit_of(address)) }
 
 pub inline fn Marks.add_object(edit self, object: Address, words: Size) {
   require object >= @start, words > 0
@@ -69,10 +70,11 @@ pub fn Marks.first_object_in(self, stretch: Size) -> Address {
   if @straddlers[stretch] != nowhere { @straddlers[stretch] } else { @bounds_of(stretch).0 }
 }
 
-// No object in `blocks` may run over the stretch's end.
-pub fn Marks.add_stretch(edit self, stretch: Size, blocks: [u64; stretch_blocks]) {
-  edit own = @blocks.chunk_up_to(stretch, stretch_blocks)
-  for at in 0..own.size { own[at] |= blocks[at] }
+// An object that runs into a later stretch has to be marked by `add_object`, and not by this.
+pub simd fn Marks.add_all(edit self, blocks: [u64]) {
+  require blocks.size == @blocks.size
+
+  for at, bits in blocks { @blocks[at] |= bits }
 }
 
 // Calls `visit` with the start and end of each unbroken run of marked words in `from..to`.

@@ -1,37 +1,38 @@
 // Marks one stretch of a large heap by itself, so that several cores can each take one. Objects
 // that were born together mostly link to each other or to something that's already marked, so most
-// of a heap is marked this way, in the order of its addresses.
-import ./bits { bits_from, each_bit, has_bit, set_bit, set_bits }
+// of a large heap is marked this way.
+import ./bits { each_bit, has_bit, set_bit, set_bits }
 import ./layout { Address }
 import ./marks { Marks, stretch_blocks, stretch_words }
 import ./words { Words }
 
-pub data MarkedStretch {
-  blocks: [u64; stretch_blocks],
+// What a stretch can't mark by itself.
+pub data Leftover {
   // Unmarked objects in other stretches that links lead to.
   outside: List<Address>,
   // An object that was reached, but is left unmarked because it ends in a later stretch.
   straddler: Address?,
 }
 
-// Starts from the words of the stretch that are marked, from `from` on. They have to be the headers
-// of objects whose links haven't been followed, and the marks have to cover the whole heap.
+// `own` is the stretch's part of a bitmap. It comes with the headers to start from, which also have
+// to be in `marks`, and is left with those and every other word of the stretch that's now marked.
 pub inline fn mark_stretch(
   stretch: Size,
-  from: Address,
+  edit own: [u64],
   marks: Marks,
   words: Words,
   is_followed: fn(Size) -> Bool,
-) -> MarkedStretch {
+) -> Leftover {
+  if own.all(bits => bits == 0) { return Leftover { outside: [], straddler: none } }
+
   start = stretch * stretch_words
   var blocks = [u64(0); stretch_blocks], straddler: Address? = none
   var pending = [u16(0); stretch_words], pending_count: Size = 0
   var far = [u32(0); stretch_words], far_count: Size = 0
 
-  for block, bits in reverse marks.blocks.chunk_up_to(stretch, stretch_blocks) {
-    blocks[block] = bits
-    if start + 64 * block + 64 <= from { continue }
-    each_bit(block, bits & bits_from(max(from - start - 64 * block, 0)), offset => {
+  blocks[..own.size].copy_from(marks.blocks[start / 64..start / 64 + own.size])
+  for block, bits in reverse own {
+    each_bit(block, bits, offset => {
       pending[pending_count] = u16(offset)
       pending_count += 1
     })
@@ -66,5 +67,6 @@ pub inline fn mark_stretch(
 
   // These marks are seldom in the cache. In a loop of their own, many are fetched at once.
   outside = far[..far_count].filter(target => not has_bit(marks.blocks, target))
-  MarkedStretch { blocks, outside, straddler }
+  own.copy_from(blocks[..own.size])
+  Leftover { outside, straddler }
 }

@@ -1,43 +1,52 @@
 // Finds the objects that can be reached from a set of starting points. It doesn't recurse, so a
 // chain can be as long as the heap.
+//
+// It usually follows links one object at a time. But when a crowd of objects is waiting, as it is
+// after a large table, it has several cores sweep the heap for them.
 import parallel
+import ./bits { set_bit }
 import ./layout { Address }
-import ./marks { Marks, stretch_words }
-import ./stretch { MarkedStretch, mark_stretch }
+import ./marks { Marks, stretch_blocks }
+import ./stretch { mark_stretch }
 import ./weak { WeakLinks }
 import ./words { Words }
 
-// An object that has been reached has only its header marked, until its links are followed.
 pub type Tracer {
   pub marks: Marks,
-  // A large heap is gone through in waves. An object from here on waits for its wave to come, and
-  // an earlier one goes in `pending`.
-  next_wave: Address,
+  // A pending object has only its header marked, and its links haven't been followed yet.
   pending: List<Address> = [],
   // Pending objects go through this ring while they're fetched from memory, so that the waits
   // overlap. The two counts say how many have gone in and come out.
   fetching: [Address; ring_size] = [0; ring_size],
   entered: Size = 0,
   left: Size = 0,
+  // How many objects make a sweep worth its cost.
+  crowd_size: Int,
+  // A bitmap of the objects that the next sweep starts from, apart from any that are marked by
+  // then.
+  crowd: List<u64> = [],
+  is_sweep_due: Bool = false,
 }
 
 const ring_size = 16
 
-// Enough work to be worth waking other cores for. Whatever a wave finds in later stretches of its
-// own is marked the slow way, so it shouldn't be much larger.
-const wave_stretches = 32
+// Waking other cores takes about as long as marking this many objects.
+const smallest_crowd = 8192
 
 pub fn Tracer.new(start: Address, end: Address) -> Tracer {
   marks = Marks.new(start, end)
-  has_waves = marks.covers_whole_heap() and end > wave_stretches * stretch_words
-  Tracer { marks, next_wave: if has_waves { start } else { end } }
+  crowd_size = if marks.covers_whole_heap() {
+    max(smallest_crowd, marks.blocks.size / 8)
+  } else {
+    Int.max_value()
+  }
+
+  Tracer { marks, crowd_size }
 }
 
 // Adds a starting point. An address before the marks' start is ignored, as `nowhere` always is.
 pub inline fn Tracer.reach(edit self, object: Address) {
-  if object >= @next_wave {
-    @marks.add(object)
-  } else if not @marks.has(object) {
+  if not @marks.has(object) {
     @marks.add(object)
     @pending.push(object)
   }
@@ -66,42 +75,75 @@ pub simd fn Tracer.mark_reachable(take self, words: Words, weak: WeakLinks) -> M
 
 inline fn Tracer.mark(take self, words: Words, is_followed: pure fn(Size) -> Bool) -> Marks {
   loop {
-    @mark_pending(words, is_followed)
-    if @next_wave == @marks.end { break }
+    while @pending.size < @crowd_size and @next(words.low) is some(object) {
+      @mark_object(object, words, is_followed)
+    }
 
-    first = @next_wave / stretch_words
-    count = min(wave_stretches, @marks.stretches() - first)
-    @add_wave(
-      first,
-      parallel.filled_by(
-        count,
-        at => mark_stretch(first + at, @next_wave, @marks, words, is_followed),
-      ),
-    )
+    if not @pending.is_empty() { @move_pending_to_crowd() }
+    if not @is_sweep_due { break }
+    @sweep(words, is_followed)
   }
 
   @marks.plan()
   @marks
 }
 
-inline fn Tracer.mark_pending(edit self, words: Words, is_followed: fn(Size) -> Bool) {
-  while @next(words.low) is some(object) {
-    shape = words.shape(object)
-    @marks.add_object(object, shape.words())
-
-    // No wave may start inside an object that's marked in full.
-    @next_wave = max(@next_wave, u32(object + shape.words()))
-    for index, target in words.low[object + 1..object + 1 + shape.links] {
-      if is_followed(Int(object) + 1 + index) { @reach(target) }
+inline fn Tracer.mark_object(
+  edit self,
+  object: Address,
+  words: Words,
+  is_followed: fn(Size) -> Bool,
+) {
+  shape = words.shape(object)
+  @marks.add_object(object, shape.words())
+  first = Int(object) + 1
+  targets = words.low[first..first + shape.links]
+  if targets.size < @crowd_size {
+    for index, target in targets {
+      if is_followed(first + index) { @reach(target) }
+    }
+  } else {
+    @open_crowd()
+    edit crowd = @crowd[..]
+    for index, target in targets {
+      if is_followed(first + index) { set_bit(edit crowd, target) }
     }
   }
 }
 
-fn Tracer.add_wave(edit self, first: Size, stretches: [MarkedStretch]) {
-  @next_wave = u32(min((first + stretches.size) * stretch_words, @marks.end))
-  for at, stretch in stretches { @marks.add_stretch(first + at, stretch.blocks) }
-  for stretch in stretches {
-    for object in stretch.outside { @reach(object) }
-    if stretch.straddler is some(object) { @pending.push(object) }
+fn Tracer.open_crowd(edit self) {
+  if @crowd.is_empty() { @crowd = List.filled(@marks.blocks.size, u64(0)) }
+  @is_sweep_due = true
+}
+
+fn Tracer.move_pending_to_crowd(edit self) {
+  @open_crowd()
+  for object in @pending {
+    @marks.remove(object)
+    set_bit(edit @crowd, object)
+  }
+
+  @pending.clear()
+}
+
+inline fn Tracer.sweep(edit self, words: Words, is_followed: pure fn(Size) -> Bool) {
+  @is_sweep_due = false
+  edit crowd = @crowd[..]
+  for block, marked in @marks.blocks { crowd[block] &= ~marked }
+  @marks.add_all(crowd)
+
+  bounds =
+    List.filled_by(@marks.stretches() + 1, stretch => min(stretch * stretch_blocks, crowd.size))
+  leftovers = parallel.map_parts(
+    edit crowd,
+    bounds,
+    (stretch, edit own) => mark_stretch(stretch, edit own, @marks, words, is_followed),
+  )
+
+  // What's left in the crowd's bitmap is marked, so the next sweep will ignore it.
+  @marks.add_all(crowd)
+  for leftover in leftovers {
+    for object in leftover.outside { @reach(object) }
+    if leftover.straddler is some(object) { @mark_object(object, words, is_followed) }
   }
 }

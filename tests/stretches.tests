@@ -62,9 +62,9 @@ fn Scene.add_links(edit self, pattern: Pattern) {
   }
 }
 
-fn Scene.release_most_roots(edit self) {
+fn Scene.release_roots(edit self, keep_one_in: Int) {
   for id in reverse 0..@roots.size {
-    if @rng.below(200) == 0 { continue }
+    if @rng.below(keep_one_in) == 0 { continue }
     @heap.release(@roots[id])
     @model.release(id)
   }
@@ -76,7 +76,10 @@ test "a large heap agrees with the model" {
   var scene = Scene { heap: ScriptHeap.new(12_000_000), rng: random.new(Int(pattern)) }
   scene.add_objects(1_200_000)
   scene.add_links(pattern)
-  scene.release_most_roots()
+
+  // With many roots, a crowd of objects is waiting from the start. With few, it takes a large
+  // table.
+  scene.release_roots(keep_one_in: each(2, 200))
   checksum = scene.model.checksum()
   expect scene.heap.checksum() == checksum
 
@@ -92,25 +95,29 @@ test "a large heap agrees with the model" {
   expect scene.heap.checksum() == scene.model.checksum()
 }
 
-// A stretch is 8192 words and a wave is 32 of those, and the first object is at word 1.
+// A stretch is 8192 words, and the first object is at word 1.
 test "objects can start and end on the edge of a stretch, or a word to either side" {
-  set_time_limit(120s)
-  (edge, offset) = (each(8192, 32 * 8192), each(-3..=1))
-  var heap = ScriptHeap.new(8 * (65 * 8192)), model = Model {}
-  shapes = [(1, edge + offset - 3), (1, 1), (2, 65 * 8192 - edge - offset - 6)]
+  (edge, offset, overhang) = (each(8192, 3 * 8192), each(-3..=1), each(-1..=1))
+  end = 16 * 8192 + overhang
+  var heap = ScriptHeap.new(8 * end), model = Model {}
+  shapes = [(1, edge + offset - 3), (1, 1), (end - edge - offset - 4, 0)]
   roots = shapes.map(((links, numbers)) => {
     model.allocate(links, numbers)
     heap.allocate(links, numbers)
   })
 
-  for id in reverse 1..3 {
-    heap.set_link(roots[id - 1], 0, roots[id])
-    model.objects[id - 1].links[0] = :strong(id)
+  // Only the table keeps its root.
+  for (id, target) in [(0, 1), (2, 0)] {
+    heap.set_link(roots[id], 0, roots[target])
+    model.objects[id].links[0] = :strong(target)
+  }
+
+  for id in reverse 0..2 {
     heap.release(roots[id])
     model.release(id)
   }
 
   _ = heap.checkpoint()
-  expect heap.used_bytes() == 8 * (65 * 8192 - 1)
+  expect heap.used_bytes() == 8 * (end - 1)
   expect heap.checksum() == model.checksum()
 }
