@@ -58,7 +58,10 @@ pub inline fn Marks.add_object(edit self, object: Address, words: Size) {
   }
 }
 
-// The functions on stretches are for marks that cover the whole heap.
+// The functions on stretches are for marks that cover the whole heap. Waking other cores takes
+// about as long as working on a dozen stretches.
+pub fn Marks.is_worth_sharing(self) -> Bool { @covers_whole_heap() and @stretches() > 12 }
+
 pub fn Marks.stretches(self) -> Size { (@end - 1) / stretch_words + 1 }
 
 pub fn Marks.bounds_of(self, stretch: Size) -> (Address, Address) {
@@ -113,7 +116,8 @@ pub simd fn Marks.plan(edit self) {
   @counts = counts
 }
 
-// Returns where a marked word goes, once `plan` has run. Words before `start` stay where they are.
+// Returns where a marked word or `end` goes, once `plan` has run. Words before `start` stay where
+// they are.
 pub inline fn Marks.destination(self, address: Address) -> Address {
   bit = @bit_of(address)
   earlier = @blocks[bit / 64] & ~bits_from(bit)

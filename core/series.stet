@@ -20,7 +20,7 @@ const pieces_in_batch = 6
 // The marks have to cover the whole heap.
 pub fn add_objects(edit digest: Digest, words: Words, weak: WeakLinks, marks: Marks) {
   var piece = Piece.new(min(marks.end, stretch_words))
-  if marks.stretches() <= 2 * pieces_in_batch {
+  if not marks.is_worth_sharing() {
     for stretch in 0..marks.stretches() {
       piece.fill(stretch, words, weak, marks)
       digest.add_scrambled(piece.series[..piece.size])

@@ -104,7 +104,7 @@ pub fn Space.promote(edit self) {
 pub fn Space.clear_weak_links(edit self, marks: Marks) { @weak.clear_dead(edit @words.low, marks) }
 
 // Frees the words that aren't marked, by sliding the marked objects down over them.
-pub simd fn Space.compact(edit self, marks: Marks) {
+pub fn Space.compact(edit self, marks: Marks) {
   if marks.covers_whole_heap() {
     @forget_remembered()
     @young_start = first_address
@@ -113,12 +113,7 @@ pub simd fn Space.compact(edit self, marks: Marks) {
   for slot in @remembered { @words.low[slot] = marks.destination(@words.low[slot]) }
   @weak.relocate(marks)
 
-  var to = marks.start
-  marks.each_run(marks.start, marks.end, (from, end) => {
-    @words.slide(from, end, to, marks)
-    to += end - from
-  })
-
-  @top = to
-  @limit = to
+  @words.compact(marks)
+  @top = marks.destination(marks.end)
+  @limit = @top
 }

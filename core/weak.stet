@@ -1,8 +1,9 @@
 // A bit for each word of memory, which says whether the word is a weak link. An address fills a
 // link's 32 bits, so there's no room for that in the link. An empty link is never weak.
+import parallel
 import ./bits { clear_bit, each_bit, has_bit, set_bit }
 import ./layout { Address, nowhere }
-import ./marks { Marks, stretch_blocks }
+import ./marks { Marks, stretch_blocks, stretch_words }
 
 // The blocks line up with those of Marks.
 pub type WeakLinks { blocks: List<u64> }
@@ -28,15 +29,19 @@ pub inline fn WeakLinks.each_marked_in(self, stretch: Size, marks: Marks, visit:
 
 // Empties each weak link in a marked object whose target isn't marked.
 pub simd fn WeakLinks.clear_dead(edit self, edit links: [Address], marks: Marks) {
-  for at, marked in marks.blocks {
-    block = marks.origin / 64 + at
-    each_bit(block, @blocks[block] & marked, slot => {
-      if not marks.has(links[slot]) {
-        links[slot] = nowhere
-        @set(slot, false)
-      }
-    })
-  }
+  edit blocks = @blocks[..marks.blocks.size]
+  parallel.each_index(marks.stretches(), stretch => {
+    edit own_links = links.chunk_up_to(stretch, stretch_words)
+    edit own_blocks = blocks.chunk_up_to(stretch, stretch_blocks)
+    for block, marked in marks.blocks.chunk_up_to(stretch, stretch_blocks) {
+      each_bit(block, own_blocks[block] & marked, slot => {
+        if not marks.has(own_links[slot]) {
+          own_links[slot] = nowhere
+          clear_bit(edit own_blocks, slot)
+        }
+      })
+    }
+  })
 }
 
 // Follows the links that move, and forgets those that are freed.

@@ -1,9 +1,10 @@
 // Reads and writes the objects that layout.stet describes.
+import parallel
 import ./layout {
-  Address, Shape, high_half, is_wide, links_in, low_half, many_links, many_numbers, narrow_number,
-  numbers_in, wide_number, widened,
+  Address, Header, Shape, high_half, is_wide, links_in, low_half, many_links, many_numbers,
+  narrow_number, numbers_in, wide_number, widened,
 }
-import ./marks { Marks }
+import ./marks { Marks, stretch_words }
 
 // The object doesn't have a link or a number with that index.
 pub type NoSuchSlot = link(Int) | number(Int)
@@ -41,12 +42,13 @@ fn Words.start_large_object(edit self, object: Int, shape: Shape) {
   if shape.links >= many_links { @high[object + 1] = shape.links }
 }
 
-pub inline fn Words.shape(self, object: Int) -> Shape {
-  header = @low[object]
+pub inline fn Words.shape(self, object: Int) -> Shape { shape_of(object, @low[object], @high) }
+
+inline fn shape_of(object: Int, header: Header, high: [u32]) -> Shape {
   var shape = Shape { links: links_in(header), numbers: numbers_in(header) }
   if is_wide(header) {
-    if shape.numbers == many_numbers { shape.numbers = @high[object] }
-    if shape.links == many_links { shape.links = @high[object + 1] }
+    if shape.numbers == many_numbers { shape.numbers = high[object] }
+    if shape.links == many_links { shape.links = high[object + 1] }
   }
 
   shape
@@ -96,22 +98,71 @@ fn Words.set_wide_number(edit self, object: Int, index: Int, value: Int) fails N
   @high[slot] = high_half(value)
 }
 
-// Moves the objects that fill `from..end` down to `to`, and points their links to where the marks
-// say that their targets go.
-pub inline fn Words.slide(edit self, from: Address, end: Address, to: Address, marks: Marks) {
-  var object = Int(from)
-  while object < end {
-    shape = @shape(object)
-    for edit link in @low[object + 1..object + 1 + shape.links] { link = marks.destination(link) }
-    if is_wide(@low[object]) { @move_high_halves(object, object - from + to, shape) }
-    object += shape.words()
-  }
+// Slides the marked objects down to where the marks say that they go, and points their links to
+// their targets' new places.
+pub simd fn Words.compact(edit self, marks: Marks) {
+  if marks.is_worth_sharing() { return @compact_by_stretches(marks) }
 
-  if from != to { @low.copy_items(from, to, end - from) }
+  marks.each_run(marks.start, marks.end, (from, end) => {
+    has_wide = relink(edit @low[from..end], from, from, @low[from], @high, marks)
+    @slide(from, end, marks.destination(from), has_wide)
+  })
 }
 
-fn Words.move_high_halves(edit self, from: Int, to: Int, shape: Shape) {
-  if shape.numbers >= many_numbers { @high[to] = shape.numbers }
-  if shape.links >= many_links { @high[to + 1] = shape.links }
-  @high.copy_items(from + 1 + shape.links, to + 1 + shape.links, shape.numbers)
+simd fn Words.compact_by_stretches(edit self, marks: Marks) {
+  // A stretch's first object can start in another core's part, so its header is read beforehand.
+  headers = List.filled_by(marks.stretches(), stretch => @low[marks.first_object_in(stretch)])
+  bounds = List.filled_by(marks.stretches() + 1, stretch => min(stretch * stretch_words, marks.end))
+  high = @high[..]
+  have_wide = parallel.map_parts(edit @low, bounds, (stretch, edit lows) => {
+    (start, end) = marks.bounds_of(stretch)
+    var has_wide = false
+    marks.each_run(start, end, (from, to) => {
+      edit run = lows[from - bounds[stretch]..to - bounds[stretch]]
+      (object, header) = if from == start {
+        (marks.first_object_in(stretch), headers[stretch])
+      } else {
+        (from, run[0])
+      }
+
+      if relink(edit run, from, object, header, high, marks) { has_wide = true }
+    })
+
+    has_wide
+  })
+
+  for stretch, has_wide in have_wide {
+    (start, end) = marks.bounds_of(stretch)
+    marks.each_run(start, end, (from, to) => @slide(from, to, marks.destination(from), has_wide))
+  }
+}
+
+// Updates the links in a run of marked words that starts at `from`, and returns whether any of its
+// objects is wide. The first object may start before the run, and the last may end after it.
+inline fn relink(
+  edit run: [u32],
+  from: Int,
+  first_object: Int,
+  first_header: Header,
+  high: [u32],
+  marks: Marks,
+) -> Bool {
+  var at = first_object - from, header = first_header, all_headers = first_header
+  loop {
+    shape = shape_of(from + at, header, high)
+    for slot in max(at + 1, 0)..min(at + 1 + shape.links, run.size) {
+      run[slot] = marks.destination(run[slot])
+    }
+
+    at += shape.words()
+    if at >= run.size { return is_wide(all_headers) }
+    header = run[at]
+    all_headers |= header
+  }
+}
+
+inline fn Words.slide(edit self, from: Address, end: Address, to: Address, has_wide: Bool) {
+  if from == to { return }
+  @low.copy_items(from, to, end - from)
+  if has_wide { @high.copy_items(from, to, end - from) }
 }
