@@ -16,3 +16,22 @@ test "old garbage is freed before it squeezes the nursery" {
   for _ in 0..1000 { heap.release(heap.allocate()) }
   expect heap.full_collections == 1 and heap.young_collections <= 12
 }
+
+test "a link that's set and emptied over and over doesn't pile up work" {
+  var heap = ScriptHeap.new(1000)
+  holder = heap.allocate(links: 2)
+  heap.collect()
+  heap.release(heap.allocate())
+  (first, second) = (heap.allocate(), heap.allocate())
+  heap.set_link(holder, 1, second)
+  heap.release(second)
+  for _ in 0..100_000 {
+    heap.set_link(holder, 0, none)
+    heap.set_link(holder, 0, first)
+  }
+
+  expect heap.space.backlog() < 20_000
+  heap.collect_young()
+  expect heap.used_bytes() == 40
+  expect heap.is_same_object(heap.follow(holder, 0) else panic("the link was lost"), first)
+}

@@ -19,8 +19,8 @@ const pieces_in_batch = 6
 
 // The marks have to cover the whole heap.
 pub fn add_objects(edit digest: Digest, words: Words, weak: WeakLinks, marks: Marks) {
-  var piece = Piece.new(min(marks.end, stretch_words))
   if not marks.is_worth_sharing() {
+    var piece = Piece.new(min(marks.end, stretch_words))
     for stretch in 0..marks.stretches() {
       piece.fill(stretch, words, weak, marks)
       digest.add_scrambled(piece.series[..piece.size])
@@ -29,7 +29,8 @@ pub fn add_objects(edit digest: Digest, words: Words, weak: WeakLinks, marks: Ma
     return
   }
 
-  var batches = List.filled(2, List.filled(pieces_in_batch, piece))
+  var batches =
+    List.filled_by(2, _ => List.filled_by(pieces_in_batch, _ => Piece.new(stretch_words)))
   _ = batches.pipeline(
     marks.stretches().ceil_div(pieces_in_batch),
     (number, edit batch) => {
@@ -48,12 +49,12 @@ pub fn add_objects(edit digest: Digest, words: Words, weak: WeakLinks, marks: Ma
 // of `links` say which of those are links.
 type Piece { series: List<u64>, size: Size = 0, links: List<u16>, link_count: Size = 0 }
 
-// Both lists are written a row at a time, so they have a row to spare.
+// Both lists are written a row at a time, which can go past their last item.
 const row_size = 8
 
 fn Piece.new(words: Size) -> Piece {
   Piece {
-    series: List.filled(words + row_size, u64(0)),
+    series: List.filled(words.round_up(row_size), u64(0)),
     links: List.filled(words + row_size, u16(0)),
   }
 }

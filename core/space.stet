@@ -3,7 +3,6 @@
 //
 //     first_address      young_start        top        limit
 //     | old objects      | young objects    | nursery  | other free words |
-import bitset { BitSet }
 import ./layout { Address, Shape, first_address }
 import ./marks { Marks }
 import ./tracer { Tracer }
@@ -16,17 +15,16 @@ pub type Space {
   pub readonly young_start: Address = first_address,
   pub readonly top: Address = first_address,
   limit: Address = first_address,
-  // Has each link of an old object that may lead to a young one, once. Weak links are here too.
+  // Has each link of an old object that leads to a young one, whether it's strong or weak. A link
+  // that has been emptied and set again is here twice, until the list is next tidied.
   remembered: List<Address> = [],
-  remembered_set: BitSet,
+  tidy_size: Size = smallest_tidy_size,
 }
 
+const smallest_tidy_size = 16_384
+
 pub fn Space.new(capacity: Size) -> Space {
-  Space {
-    words: Words.new(first_address + capacity),
-    weak: WeakLinks.new(),
-    remembered_set: BitSet.new(),
-  }
+  Space { words: Words.new(first_address + capacity), weak: WeakLinks.new() }
 }
 
 pub fn Space.used_words(self) -> Int { Int(@top) - first_address }
@@ -71,18 +69,22 @@ pub inline fn Space.set_link(
   is_weak: Bool,
 ) {
   slot = @words.link_slot(object, index)
+  if object < @young_start <= target and @words.low[slot] < @young_start { @remember(u32(slot)) }
   @words.low[slot] = target
   @weak.set(slot, is_weak)
-  if object < @young_start <= target { @remember(u32(slot)) }
 }
 
 fn Space.remember(edit self, slot: Address) {
-  if @remembered_set.add(slot) { @remembered.push(slot) }
+  @remembered.push(slot)
+  if @remembered.size < @tidy_size { return }
+  @remembered.sort_by_int(at => at)
+  @remembered.dedup()
+  @tidy_size = max(2 * @remembered.size, smallest_tidy_size)
 }
 
 fn Space.forget_remembered(edit self) {
-  for slot in @remembered { @remembered_set.remove(slot) }
   @remembered.clear()
+  @tidy_size = smallest_tidy_size
 }
 
 // A collection of the young objects assumes that all the old ones are observable.
@@ -110,7 +112,9 @@ pub fn Space.compact(edit self, marks: Marks) {
     @young_start = first_address
   }
 
-  for slot in @remembered { @words.low[slot] = marks.destination(@words.low[slot]) }
+  // Every link is read before any is written, so one that's listed twice only moves once.
+  targets = @remembered.map(slot => marks.destination(@words.low[slot]))
+  for at, slot in @remembered { @words.low[slot] = targets[at] }
   @weak.relocate(marks)
 
   @words.compact(marks)

@@ -65,8 +65,13 @@ pub inline fn mark_stretch(
     }
   }
 
-  // These marks are seldom in the cache. In a loop of their own, many are fetched at once.
-  outside = far[..far_count].filter(target => not has_bit(marks.blocks, target))
+  // These marks are seldom in the cache. In a loop of their own, many are fetched at once. `filter`
+  // would make room for every target, though few are kept.
+  var outside = List<Address>()
+  for target in far[..far_count] {
+    if not has_bit(marks.blocks, target) { outside.push(target) }
+  }
+
   own.copy_from(blocks[..own.size])
   Leftover { outside, straddler }
 }
