@@ -14,19 +14,27 @@ pub data Leftover {
   straddler: Address?,
 }
 
+// It has room for as many objects as a stretch usually leaves.
+pub fn Leftover.new() -> Leftover {
+  var outside = List<Address>()
+  outside.reserve_exact(128)
+  Leftover { outside, straddler: none }
+}
+
 // `own` is the stretch's part of a bitmap. It comes with the headers to start from, which also have
 // to be in `marks`, and is left with those and every other word of the stretch that's now marked.
 pub inline fn mark_stretch(
   stretch: Size,
   edit own: [u64],
+  edit leftover: Leftover,
   marks: Marks,
   words: Words,
   is_followed: fn(Size) -> Bool,
-) -> Leftover {
-  if own.all(bits => bits == 0) { return Leftover { outside: [], straddler: none } }
+) {
+  if own.all(bits => bits == 0) { return }
 
   start = stretch * stretch_words
-  var blocks = [u64(0); stretch_blocks], straddler: Address? = none
+  var blocks = [u64(0); stretch_blocks]
   var pending = [u16(0); stretch_words], pending_count: Size = 0
   var far = [u32(0); stretch_words], far_count: Size = 0
 
@@ -45,7 +53,7 @@ pub inline fn mark_stretch(
     words.low.prefetch(object + 512)
     shape = words.shape(object)
     if offset + shape.words() > stretch_words {
-      straddler = u32(object)
+      leftover.straddler = u32(object)
       continue
     }
 
@@ -65,13 +73,10 @@ pub inline fn mark_stretch(
     }
   }
 
-  // These marks are seldom in the cache. In a loop of their own, many are fetched at once. `filter`
-  // would make room for every target, though few are kept.
-  var outside = List<Address>()
+  // These marks are seldom in the cache. In a loop of their own, many are fetched at once.
   for target in far[..far_count] {
-    if not has_bit(marks.blocks, target) { outside.push(target) }
+    if not has_bit(marks.blocks, target) { leftover.outside.push(target) }
   }
 
   own.copy_from(blocks[..own.size])
-  Leftover { outside, straddler }
 }

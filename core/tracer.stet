@@ -7,7 +7,7 @@ import parallel
 import ./bits { set_bit }
 import ./layout { Address }
 import ./marks { Marks, stretch_blocks }
-import ./stretch { mark_stretch }
+import ./stretch { Leftover, mark_stretch }
 import ./weak { WeakLinks }
 import ./words { Words }
 
@@ -84,6 +84,7 @@ inline fn Tracer.mark(take self, words: Words, is_followed: pure fn(Size) -> Boo
     @sweep(words, is_followed)
   }
 
+  @crowd = []
   @marks.plan()
   @marks
 }
@@ -132,13 +133,18 @@ inline fn Tracer.sweep(edit self, words: Words, is_followed: pure fn(Size) -> Bo
   for block, marked in @marks.blocks { crowd[block] &= ~marked }
   @marks.add_all(crowd)
 
-  bounds =
-    List.filled_by(@marks.stretches() + 1, stretch => min(stretch * stretch_blocks, crowd.size))
-  leftovers = parallel.map_parts(
-    edit crowd,
-    bounds,
-    (stretch, edit own) => mark_stretch(stretch, edit own, @marks, words, is_followed),
-  )
+  // The lists are made here because the other cores' allocators would each keep megabytes.
+  var leftovers = List.filled_by(@marks.stretches(), _ => Leftover.new())
+  parallel.each_index(leftovers.size, stretch => {
+    mark_stretch(
+      stretch,
+      edit crowd.chunk_up_to(stretch, stretch_blocks),
+      edit leftovers[stretch],
+      @marks,
+      words,
+      is_followed,
+    )
+  })
 
   // What's left in the crowd's bitmap is marked, so the next sweep will ignore it.
   @marks.add_all(crowd)
