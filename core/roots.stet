@@ -9,7 +9,7 @@ import ./tracer { Tracer }
 
 // Keeps one object alive until it's released. The same calls give equal Roots on every console.
 // Nothing ties a Root to one heap, so use it only with the heap that it came from, or a copy.
-pub type Root { index: u32, serial: Int }
+pub type Root { index: Int, serial: Int }
 
 Root is Equal
 
@@ -23,6 +23,11 @@ Released is Shown {
 // Entries are reused and serials aren't, which is how a released Root is recognized. Serials are
 // positive. In place of one, a vacant entry has the complement of the next vacant entry's index.
 type Entry { serial: Int, address: Address, is_recent: Bool }
+
+// A vacant entry's address is left over from its last root.
+fn Entry.object(self) -> Address {
+  if @serial > 0 { @address } else { nowhere }
+}
 
 pub type Roots {
   entries: List<Entry> = [],
@@ -38,7 +43,7 @@ pub fn Roots.new() -> Roots { Roots {} }
 
 pub inline fn Roots.add(edit self, address: Address) -> Root {
   index = @first_vacant
-  if index >= @entries.size or not @entries[index].is_recent { @prepare_entry(index) }
+  if not 0 <= index < @entries.size or not @entries[index].is_recent { @prepare_entry(index) }
 
   edit entry = @entries[index]
   serial = @last_serial + 1
@@ -46,7 +51,7 @@ pub inline fn Roots.add(edit self, address: Address) -> Root {
   @last_serial = serial
   entry.serial = serial
   entry.address = address
-  Root { index: u32(index), serial }
+  Root { index, serial }
 }
 
 // Sees that the first vacant entry exists, and is listed as recent.
@@ -67,26 +72,24 @@ pub inline fn Roots.address_of(self, root: Root) -> Address fails Released {
 
 pub inline fn Roots.release(edit self, root: Root) fails Released {
   _ = @address_of(root)
-  edit entry = @entries[root.index]
-  entry.serial = ~@first_vacant
-  entry.address = nowhere
+  @entries[root.index].serial = ~@first_vacant
   @first_vacant = root.index
 }
 
 pub fn Roots.offer_to(self, edit tracer: Tracer) {
   if tracer.marks.covers_whole_heap() {
-    for entry in @entries { tracer.reach(entry.address) }
+    for entry in @entries { tracer.reach(entry.object()) }
   } else {
-    for index in @recent { tracer.reach(@entries[index].address) }
+    for index in @recent { tracer.reach(@entries[index].object()) }
   }
 }
 
 pub fn Roots.relocate(edit self, marks: Marks) {
   if marks.covers_whole_heap() {
-    for edit entry in @entries { entry.address = marks.destination(entry.address) }
+    for edit entry in @entries { entry.address = marks.destination(entry.object()) }
   } else {
     for index in @recent {
-      @entries[index].address = marks.destination(@entries[index].address)
+      @entries[index].address = marks.destination(@entries[index].object())
     }
   }
 }
@@ -105,7 +108,7 @@ pub fn Roots.add_to(self, edit digest: Digest, marks: Marks) {
   digest.add_int(@entries.size)
   for entry in @entries {
     digest.add_int(max(entry.serial, 0))  // A vacant entry's serial counts as 0.
-    digest.add(marks.destination(entry.address))
+    digest.add(marks.destination(entry.object()))
   }
 
   var vacant = List<u32>(), next = @first_vacant
