@@ -4,7 +4,7 @@
 // A digest can only take one word after another, and that's most of a checksum's time. So other
 // cores get the words ready for it, a stretch at a time.
 import ./digest { Digest, scrambled }
-import ./layout { Address, Shape, is_wide, links_in, narrow_number, numbers_in }
+import ./layout { Address, Shape, is_wide, links_in, many_numbers, narrow_number, numbers_in }
 import ./marks { Marks, stretch_blocks, stretch_words }
 import ./weak { WeakLinks }
 import ./words { Words }
@@ -100,17 +100,27 @@ inline fn Piece.add_run(edit self, words: Words, first_object: Int, from: Int, t
     if object >= 0 {
       header = lows[object]
       shape = Shape { links: links_in(header), numbers: numbers_in(header) }
-      if not is_wide(header) and shape.links <= row_size and object + shape.words() <= run.size {
+      if shape.links <= row_size
+          and shape.numbers < many_numbers
+          and object + shape.words() <= run.size {
         run[object] = header_word(shape)
         edit row = links[link_count..link_count + row_size]
         for k in 0..row_size { row[k] = u16.wrap(@size + object + 1) +% u16(k) }
         link_count += shape.links
+        if is_wide(header) {
+          var at = object + 1 + shape.links
+          while at < object + shape.words() {
+            run[at] = u64.wrap(words.wide_number_at(from + at))
+            at += 1
+          }
+        }
+
         object += shape.words()
         continue
       }
     }
 
-    // This object is large or wide, or only partly in the run.
+    // This object is large, or only partly in the run.
     shape = words.shape(from + object)
     first_number = (object + 1 + shape.links).clamp(0, run.size)
     if object >= 0 { run[object] = header_word(shape) }
