@@ -4,6 +4,7 @@
 - **When does a checkpoint's death count?** The spec says only that checkpoints clear weak references and deliver notices. Here an object dies at the first checkpoint at which no chain of strong links leads to it from a root. A weak read before then brings it back.
 - **What does a notice carry?** The spec doesn't say. Here it's a number that the script chose, and never an object, so a notice can't revive anything.
 - **What is enough memory?** Here it's room for the objects that a script could still observe, and for the one being allocated. The collector's own tables are on top of that.
+- **May the checksum's value change between releases?** The spec doesn't say. Here it doesn't, so old and new consoles can play together. That keeps a hash that takes one word at a time, which is over half of a checksum's time on four cores.
 
 ## Rules that must always hold
 1. Given the same calls, every console that has enough memory gets the same answers: the same weak reads, and the same notices in the same order.

@@ -31,7 +31,7 @@ fn main() {
 ```
 That prints `still there, with 100 health`, `notice 7` and `gone`.
 
-An object has a fixed count of links and of 64-bit numbers, and takes 8 bytes for each, plus 8. Your program holds objects by `Root`s and never sees an address.
+An object has a fixed count of links and of 64-bit numbers, and takes 8 bytes of the heap's size for each, plus 8. Your program holds objects by `Root`s and never sees an address.
 
 | Call | What it does |
 |-|-|
@@ -68,29 +68,35 @@ fn main() {
 demo/main.stet is a whole small game on four consoles. Build it with `stet build demo/main.stet -o tmp/demo`, and run tmp/demo.
 
 ## Speed and memory
-The collector is generational, and slides survivors together, so objects can fill the whole heap. bench/main.stet gave these times on one x86-64 core, beside a million live objects (40 MB):
+The collector is generational, and slides survivors together, so objects can fill the whole heap. In a large heap, full collections, checkpoints and checksums share their work among the idle cores. The answers are the same on any number of cores, and `STET_CORES` limits how many are used.
+
+bench/game plays a minute of a game with 500,000 units, with a checksum every second and a checkpoint every ten. On four x86-64 cores of a busy machine, that takes about 3.4 s with either a 60 MB or a 256 MB heap, and the process peaks at 39 MB or 43 MB. On one core it takes about 5 s. The checksums are two fifths of the time, and so is waiting for the memory of randomly chosen units.
+
+bench/main.stet gave these times on the same four cores, beside a million live objects (40 MB):
 
 | | 42 MB heap | 440 MB heap |
 |-|-:|-:|
-| Allocating and recovering a temporary | 9 ns | 9 ns |
-| The same, for a node of a short-lived tree | 15 ns | 20 ns |
-| The same, when one in 16 lasts for some frames | 70 ns | 12 ns |
-| A full private collection | 40 ms | 35 ms |
-| A checkpoint, with 1.3 million notices | 80 ms | 80 ms |
-| A checksum | 45 ms | 45 ms |
+| Allocating and recovering a temporary | 4 ns | 4 ns |
+| The same, for a node of a short-lived tree | 10 ns | 10 ns |
+| The same, when one in 16 lasts for some frames | 27 ns | 7 ns |
+| A full private collection | 17 ms | 18 ms |
+| A checkpoint, with 1.3 million notices | 40 ms | 41 ms |
+| A checksum | 27 ms | 31 ms |
 
 The last three visit every live object without a break, so a large game should space out its checkpoints and checksums. Short-lived garbage only needs young collections, which kept a frame of 20,000 such objects under 1 ms.
 
-The collector's own tables are on top of the size that you give. They take 2.4% of the heap, as much again during a checksum, about 24 bytes for each root and each waiting watch, and up to 4 bytes for each object and each link in lists of work.
+Most objects take only half their size in real memory. One takes its full size once it has held a number that doesn't fit in 32 signed bits, or if it has 255 numbers or about 8 million links. Memory is taken in pages, so such objects can bring their neighbors up to full size too.
+
+The collector's own tables are on top of the size that you give. They take 1.6% of the part of the heap that has been used, and about 4% more during a full collection or a checksum. There's also 1 MB during a large checksum, about 24 bytes for each root and each waiting watch, and up to 8 bytes for each object and each link in lists of work.
 
 ## What's proved and what's tested
 Proved:
 - `allocate`, `collect` and `collect_young` never run the step that clears weak links or the one that delivers notices.
 - Notices come in the order of their watches. Each watch whose object is recorded as freed gets one notice, with its tag, and then stops waiting. A canceled watch gets none, and the others keep waiting.
 - `cancel` answers only by whether the watch is still waiting, and not by whether its object has been freed. Updating the watches after a collection loses and reorders none.
-- Packing a header or a link into a word loses nothing.
+- Splitting a number into halves and joining them loses nothing. A header holds an object's counts exactly, or else says that the object is wide. Storing the larger counts, and choosing when a number needs both halves, are only tested.
 - A lobby's comparison only passes if all the consoles that are still playing have the same checksum.
 
-Finding the live objects, moving them, the roots and the checksum are only tested, and so is the main promise, that consoles agree. Generated and long random scripts run on heaps of many sizes. Each answer is compared with a model that never frees anything, including exactly when memory runs out, and the checksums are compared after every call. test/large.stet plays a game with a million objects on three consoles.
+Finding the live objects, moving them, the roots and the checksum are only tested, and so is the main promise, that consoles agree. Generated and long random scripts run on heaps of many sizes. Each answer is compared with a model that never frees anything, including exactly when memory runs out, and the checksums are compared after every call. The model has a plain version of the checksum, which is also compared on heaps of over a million words. Those tests run on one core. On several, test/large.stet plays a game with a million objects on three consoles, and test/game.stet checks that the benchmark's game still has the same checksums and notices.
 
 Indexes and arithmetic that aren't proved safe are checked at run time.

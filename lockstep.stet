@@ -223,6 +223,6 @@ pub fn ScriptHeap.checksum(self) -> u64 {
   digest.finish()
 }
 
-// The bytes that objects take up, including garbage. This differs between consoles, so a script
-// must never see it.
+// How much of the heap's size objects take up, including garbage. This differs between consoles, so
+// a script must never see it.
 pub fn ScriptHeap.used_bytes(self) -> Int { @space.used_words() * word_bytes }
