@@ -28,6 +28,33 @@ pub fn Lobby.new<Game: Owned + Copy>(take heaps: List<ScriptHeap>, game: Game) -
   Lobby { consoles, frames: 0 }
 }
 
+spec fn Lobby.is_playing(self, at: Int) -> Bool {
+  0 <= at < @consoles.size and not @consoles[at].has_run_out
+}
+
+spec fn Lobby.is_deserted(self) -> Bool {
+  every console in @consoles { console.has_run_out }
+}
+
+// Some console is still playing, and all that are have this checksum and that console's game.
+spec fn Lobby.agrees_on<Game: Owned + Equal>(self, checksum: u64) -> Bool {
+  any first in 0..@consoles.size {
+    @is_playing(first) and every at, console in @consoles {
+      if @is_playing(at) {
+        console.heap.checksum() == checksum
+          and (at == first or console.game == @consoles[first].game)
+      }
+    }
+  }
+}
+
+spec fn Lobby.are_out_of_step<Game: Owned + Equal>(self, first: Int, second: Int) -> Bool {
+  @is_playing(first)
+    and @is_playing(second)
+    and (@consoles[second].heap.checksum() != @consoles[first].heap.checksum()
+      or @consoles[second].game != @consoles[first].game)
+}
+
 // Runs `frame` on each console, and returns the checksum that they agree on.
 //
 // A console whose frame fails with OutOfMemory leaves the game for good, and this only fails with
@@ -37,6 +64,16 @@ pub fn Lobby.play<Game: Owned + Equal, E>(
   edit self,
   frame: fn(edit ScriptHeap, edit Game) fails OutOfMemory | E,
 ) -> u64 fails Desync | OutOfMemory | E {
+  claim if succeeds { @agrees_on(result) }
+  claim if fails Desync(desync) { @are_out_of_step(desync.first, desync.second) }
+  claim if fails OutOfMemory { @is_deserted() }
+
+  // A console that has left is never played again.
+  claim @consoles.size == old @consoles.size
+  claim every at, console in old @consoles {
+    if console.has_run_out { identical(@consoles[at], console) }
+  }
+
   for edit console in @consoles {
     if console.has_run_out { continue }
     frame(edit console.heap, edit console.game) catch OutOfMemory(_) { console.has_run_out = true }
@@ -47,9 +84,9 @@ pub fn Lobby.play<Game: Owned + Equal, E>(
 }
 
 fn Lobby.compare<Game: Owned + Equal>(self) -> u64 fails Desync | OutOfMemory {
-  claim if succeeds {
-    every console in @consoles { console.has_run_out or console.heap.checksum() == result }
-  }
+  claim if succeeds { @agrees_on(result) }
+  claim if fails Desync(desync) { @are_out_of_step(desync.first, desync.second) }
+  claim (fails OutOfMemory) == @is_deserted()
 
   first = @consoles.find_where(console => not console.has_run_out) else fail OutOfMemory {}
   checksum = @consoles[first].heap.checksum()
