@@ -3,8 +3,10 @@
 // Survivors slide down and keep their order, so a word's new address follows from how many marked
 // words are before it. Objects therefore need no mark bit or forwarding address of their own, and
 // garbage is skipped 64 words at a time without being read.
-import ./bits { all_ones, bits_from, clear_bit, has_bit, set_bit, set_bits }
+import ./bits { all_ones, bits_from, clear_bit, has_bit, is_on, is_set, set_bit, set_bits }
 import ./layout { Address, first_address, nowhere }
+
+part proofs/marks
 
 // The marks are for the words in `start..end`. All earlier words count as marked, `nowhere` among
 // them, so a link can be looked up without a branch on what it leads to.
@@ -17,7 +19,34 @@ pub type Marks {
   // For each block of 64 words, how many marked words are between `origin` and it.
   counts: List<u32> = [],
   // For each stretch, the marked object that runs into it from before, or `nowhere`.
-  straddlers: List<Address>,
+  pub readonly straddlers: List<Address>,
+}
+  claim @origin % 64 == 0 and @origin < @start <= @end and @start <= @origin + 64
+  claim @blocks.size == (@end - @origin) / 64 + 1
+  claim @straddlers.size == @blocks.size / stretch_blocks + 1
+  claim every word in @origin..@start { is_set(@blocks, word - @origin) }
+
+pub spec fn Marks.is_marked(self, word: Int) -> Bool {
+  opaque
+
+  claim if word < @start { result }
+
+  word < @origin or is_set(@blocks, word - @origin)
+}
+
+// How many marked words are before this one, which is where it goes if it's marked itself.
+pub spec fn Marks.rank(self, word: Int) -> Int {
+  opaque
+
+  claim 0 <= result <= max(word, 0)
+
+  if word <= 0 { 0 } else { @rank(word - 1) + Int(@is_marked(word - 1)) }
+}
+
+pub spec fn Marks.is_planned(self) -> Bool {
+  opaque
+  @counts.size == @blocks.size
+    and every block, count in @counts { @origin + count == @rank(@origin + 64 * block) }
 }
 
 // Work on a large heap is shared between cores in stretches of this size.
@@ -26,6 +55,9 @@ pub const stretch_words = 64 * stretch_blocks
 
 pub fn Marks.new(start: Address, end: Address) -> Marks {
   require first_address <= start <= end
+  claim result.start == start and result.end == end
+  claim every word: Int { result.is_marked(word) == (word < start) }
+  claim every straddler in result.straddlers { straddler == nowhere }
 
   origin = (start - 1) / 64 * 64
   var blocks = List.filled((end - origin) / 64 + 1, u64(0))
@@ -44,12 +76,41 @@ pub fn Marks.covers_whole_heap(self) -> Bool { @start == first_address }
 // Words before the origin share its bit.
 inline fn Marks.bit_of(self, address: Address) -> Size { max(Int(address) - @origin, 0) }
 
-pub inline fn Marks.has(self, address: Address) -> Bool { has_bit(@blocks, @bit_of(address)) }
-pub inline fn Marks.add(edit self, address: Address) { set_bit(edit @blocks, @bit_of(address)) }
-pub fn Marks.remove(edit self, address: Address) { clear_bit(edit @blocks, @bit_of(address)) }
+pub inline fn Marks.has(self, address: Address) -> Bool {
+  claim result == @is_marked(address)
+
+  has_bit(@blocks, @bit_of(address))
+}
+
+pub inline fn Marks.add(edit self, address: Address) {
+  claim every word: Int {
+    @is_marked(word) == (word == address or (old self).is_marked(word))
+  }
+
+  set_bit(edit @blocks, @bit_of(address))
+}
+
+pub fn Marks.remove(edit self, address: Address) {
+  require address >= @start
+  claim every word: Int {
+    @is_marked(word) == (word != address and (old self).is_marked(word))
+  }
+
+  clear_bit(edit @blocks, @bit_of(address))
+}
 
 pub inline fn Marks.add_object(edit self, object: Address, words: Size) {
   require object >= @start, words > 0
+  claim every word: Int {
+    @is_marked(word) == (object <= word < object + words or (old self).is_marked(word))
+  }
+
+  claim if @start == first_address {
+    every stretch, straddler in @straddlers {
+      runs_into = object < stretch * stretch_words < object + words
+      straddler == if runs_into { object } else { (old @straddlers)[stretch] }
+    }
+  }
 
   first = @bit_of(object)
   set_bits(edit @blocks, first, words)
@@ -76,6 +137,9 @@ pub fn Marks.first_object_in(self, stretch: Size) -> Address {
 // An object that runs into a later stretch has to be marked by `add_object`, and not by this.
 pub simd fn Marks.add_all(edit self, blocks: [u64]) {
   require blocks.size == @blocks.size
+  claim every word: Int {
+    @is_marked(word) == (is_set(blocks, word - @origin) or (old self).is_marked(word))
+  }
 
   for at, bits in blocks { @blocks[at] |= bits }
 }
@@ -92,11 +156,23 @@ pub inline fn Marks.each_run(self, from: Address, to: Address, visit: fn(Address
 
 // Returns the first word in `from..to` that's marked or unmarked, or `to` if there's none.
 inline fn Marks.next(self, from: Address, to: Address, is_marked: Bool) -> Address {
+  claim if @origin <= from <= to {
+    from <= result <= to
+      and (result == to or @is_marked(result) == is_marked)
+      and every word in from..result { @is_marked(word) != is_marked }
+  }
+
   flip = if is_marked { 0 } else { all_ones }
   (first, last) = (@bit_of(from), @bit_of(to))
   var block = first / 64
   var bits = (@blocks[block] ^ flip) & bits_from(first)
   while bits == 0 {
+    invariant first / 64 <= block < @blocks.size
+    invariant every word in @origin + first..@origin + 64 * block { @is_marked(word) != is_marked }
+    invariant every bit in 0..64 {
+      is_on(bits, bit) == (64 * block + bit >= first and is_on(@blocks[block], bit) == is_marked)
+    }
+
     if block >= last / 64 { return to }
     block += 1
     bits = @blocks[block] ^ flip
@@ -107,20 +183,38 @@ inline fn Marks.next(self, from: Address, to: Address, is_marked: Bool) -> Addre
 
 // Works out where the marked words go.
 pub simd fn Marks.plan(edit self) {
+  claim @is_planned()
+  claim every word: Int { @is_marked(word) == (old self).is_marked(word) }
+
   var counts = List.filled(@blocks.size, u32(0)), count: u32 = 0
+  proof early_words_stay(self, @origin)
   for block, bits in @blocks {
+    invariant @origin + count == @rank(@origin + 64 * block)
+    invariant every earlier in 0..block {
+      @origin + counts[earlier] == @rank(@origin + 64 * earlier)
+    }
+
+    proof rank_in_block(self, block, 64)
     counts[block] = count
     count += u32(bits.count_ones())
   }
 
   @counts = counts
+  prove every word: Int { @rank(word) == (old self).rank(word) } by {
+    same_ranks(self, old self, word)
+  }
 }
 
 // Returns where a marked word or `end` goes, once `plan` has run. Words before `start` stay where
 // they are.
 pub inline fn Marks.destination(self, address: Address) -> Address {
+  claim if @is_planned() { result == @rank(address) }
+
   bit = @bit_of(address)
+  proof early_words_stay(self, min(address, @origin))
+  proof early_words_stay(self, @origin)
   earlier = @blocks[bit / 64] & ~bits_from(bit)
+  proof rank_in_block(self, bit / 64, bit % 64)
   u32(Int(address) - bit + @counts[bit / 64] + earlier.count_ones())
 }
 
