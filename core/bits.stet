@@ -65,11 +65,22 @@ pub inline fn set_bits(edit blocks: [u64], first: Size, count: Size) {
   }
 }
 
+// Clears the lowest bit that's on, and returns its number.
+pub inline fn take_lowest(edit bits: u64) -> Size {
+  claim if old bits != 0 { result < 64 and is_on(old bits, result) }
+  claim every bit: Int { is_on(bits, bit) == (bit != result and is_on(old bits, bit)) }
+
+  lowest = bits.trailing_zeros()
+  bits &= bits -% 1
+  lowest
+}
+
 // Calls `visit` with the number of each bit that's set in `bits`, which is the block at `block`.
 pub inline fn each_bit(block: Size, bits: u64, visit: fn(Size)) {
   var rest = bits
-  while rest != 0 {
-    visit(block * 64 + rest.trailing_zeros())
-    rest &= rest - 1
-  }
+  while rest != 0 { visit(block * 64 + take_lowest(edit rest)) }
+}
+
+pub proof fn on_in_both(a: u64, b: u64) {
+  claim every bit: Int { is_on(a & b, bit) == (is_on(a, bit) and is_on(b, bit)) }
 }

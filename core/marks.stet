@@ -43,6 +43,17 @@ pub spec fn Marks.rank(self, word: Int) -> Int {
   if word <= 0 { 0 } else { @rank(word - 1) + Int(@is_marked(word - 1)) }
 }
 
+// The marked word that goes to this place.
+pub spec fn Marks.source(self, place: Int) -> Int {
+  opaque
+
+  claim if 0 <= place < @rank(@end) {
+    place <= result < @end and @is_marked(result) and @rank(result) == place
+  }
+
+  @source_before(@end, place)
+}
+
 pub spec fn Marks.is_planned(self) -> Bool {
   opaque
   @counts.size == @blocks.size

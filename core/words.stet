@@ -5,6 +5,7 @@ import ./layout {
   narrow_number, numbers_in, wide_number, widened,
 }
 import ./marks { Marks, stretch_words }
+import ./places { Places }
 
 // The object doesn't have a link or a number with that index.
 pub type NoSuchSlot = link(Int) | number(Int)
@@ -20,20 +21,77 @@ NoSuchSlot is Shown {
 
 // The high halves only mean anything in a wide object. There, a count of numbers that's too large
 // for the header is beside the header, and such a count of links is beside the first link.
-pub type Words { pub low: List<u32>, high: List<u32> }
+pub type Words {
+  pub low: List<u32>,
+  high: List<u32>,
+  pub readonly places: ProofOnly<Places> = proof_only(Places {}),
+}
+
+pub spec fn Words.low_at(self, word: Int) -> u32 {
+  if 0 <= word < @low.size { @low[word] } else { 0 }
+}
+
+spec fn Words.high_at(self, word: Int) -> u32 {
+  if 0 <= word < @high.size { @high[word] } else { 0 }
+}
+
+spec fn Words.is_in_wide(self, word: Int) -> Bool { is_wide(@low_at(@places.object_of(word))) }
+
+pub spec fn Words.number_at(self, word: Int) -> Int {
+  opaque
+  if @is_in_wide(word) {
+    wide_number(@low_at(word), @high_at(word))
+  } else {
+    narrow_number(@low_at(word))
+  }
+}
+
+spec fn Words.holds_counts(self, object: Int) -> Bool {
+  (header, place) = (@low_at(object), @places.at(object))
+  links_in(header) == min(place.links, many_links)
+    and numbers_in(header) == min(place.numbers, many_numbers)
+    and (place.numbers < many_numbers or is_wide(header) and @high_at(object) == place.numbers)
+    and (place.links < many_links or is_wide(header) and @high_at(object + 1) == place.links)
+}
+
+// Each object holds the counts that it was made with.
+pub spec fn Words.is_valid(self) -> Bool {
+  opaque
+  @places.is_valid()
+    and @places.top() <= @low.size
+    and @low.size == @high.size
+    and every object: Int {
+      if @places.is_object(object) { @holds_counts(object) }
+    }
+}
 
 // The system only provides a page of zeros when it's first used.
 pub fn Words.new(size: Size) -> Words {
+  proved require size > 0
+  claim result.is_valid() and result.places == Places {} and result.low.size == size
+
   Words { low: List.filled(size, u32(0)), high: List.filled(size, u32(0)) }
 }
 
 // Makes an object whose links are empty and whose numbers are 0.
 pub inline fn Words.start_object(edit self, object: Address, shape: Shape) {
+  proved require @is_valid() and object == @places.top()
+  claim @places == (old @places).with_object(shape.links, shape.numbers)
+  claim @is_valid()
+  claim every word in 0..object {
+    @low_at(word) == (old self).low_at(word) and @number_at(word) == (old self).number_at(word)
+  }
+
+  claim every word in object + 1..@places.top() {
+    @low_at(word) == 0 and if @places.is_number(word) { @number_at(word) == 0 }
+  }
+
   header = shape.header()
   edit lows = @low[object..object + shape.words()]
   lows.fill(0)
   lows[0] = header
   if is_wide(header) { @start_large_object(object, shape) }
+  @places = proof_only(@places.with_object(shape.links, shape.numbers))
 }
 
 fn Words.start_large_object(edit self, object: Int, shape: Shape) {
@@ -42,7 +100,14 @@ fn Words.start_large_object(edit self, object: Int, shape: Shape) {
   if shape.links >= many_links { @high[object + 1] = shape.links }
 }
 
-pub inline fn Words.shape(self, object: Int) -> Shape { shape_of(object, @low[object], @high) }
+pub inline fn Words.shape(self, object: Int) -> Shape {
+  // Every shape reads back exactly, however large its counts are.
+  claim if @is_valid() and @places.is_object(object) {
+    result.links == @places.at(object).links and result.numbers == @places.at(object).numbers
+  }
+
+  shape_of(object, @low[object], @high)
+}
 
 inline fn shape_of(object: Int, header: Header, high: [u32]) -> Shape {
   var shape = Shape { links: links_in(header), numbers: numbers_in(header) }
@@ -55,6 +120,12 @@ inline fn shape_of(object: Int, header: Header, high: [u32]) -> Shape {
 }
 
 pub inline fn Words.link_slot(self, object: Int, index: Int) -> Int fails NoSuchSlot {
+  proved require @is_valid() and @places.is_object(object)
+  claim succeeds == (0 <= index < @places.at(object).links)
+  claim if succeeds {
+    result == object + 1 + index and @places.is_link(result) and @places.object_of(result) == object
+  }
+
   // The header's count is never too high, so it's nearly always all that has to be read.
   if not 0 <= index < links_in(@low[object]) and not 0 <= index < @shape(object).links {
     fail NoSuchSlot.link(index)
@@ -64,6 +135,14 @@ pub inline fn Words.link_slot(self, object: Int, index: Int) -> Int fails NoSuch
 }
 
 inline fn Words.number_slot(self, object: Int, index: Int) -> Int fails NoSuchSlot {
+  proved require @is_valid() and @places.is_object(object)
+  claim succeeds == (0 <= index < @places.at(object).numbers)
+  claim if succeeds {
+    result == @places.number_slot(object, index)
+      and @places.is_number(result)
+      and @places.object_of(result) == object
+  }
+
   shape = @shape(object)
   if not 0 <= index < shape.numbers { fail NoSuchSlot.number(index) }
   object + 1 + shape.links + index
@@ -73,11 +152,34 @@ inline fn Words.number_slot(self, object: Int, index: Int) -> Int fails NoSuchSl
 pub inline fn Words.wide_number_at(self, slot: Int) -> Int { wide_number(@low[slot], @high[slot]) }
 
 pub inline fn Words.number(self, object: Int, index: Int) -> Int fails NoSuchSlot {
+  proved require @is_valid() and @places.is_object(object)
+  claim succeeds == (0 <= index < @places.at(object).numbers)
+  claim if succeeds { result == @number_at(@places.number_slot(object, index)) }
+
   if is_wide(@low[object]) { return @wide_number_at(@number_slot(object, index)) }
   narrow_number(@low[@number_slot(object, index)])
 }
 
+// This is `before`, with `value` as the number in one word.
+pub spec fn Words.has_written(self, before: Words, slot: Int, value: Int) -> Bool {
+  @is_valid() and every word: Int {
+    (if @places.is_link(word) { @low_at(word) == before.low_at(word) })
+      and if @places.is_number(word) {
+        @number_at(word) == if word == slot { value } else { before.number_at(word) }
+      }
+  }
+}
+
 pub inline fn Words.set_number(edit self, object: Int, index: Int, value: Int) fails NoSuchSlot {
+  proved require @is_valid() and @places.is_object(object)
+  claim succeeds == (0 <= index < @places.at(object).numbers)
+  claim if fails { self == old self }
+
+  // The number reads back, and no other changes, even if its object turns wide.
+  claim if succeeds {
+    @has_written(old self, @places.number_slot(object, index), value)
+  }
+
   if is_wide(@low[object]) or narrow_number(low_half(value)) != value {
     @set_wide_number(object, index, value)
   } else {
@@ -86,6 +188,13 @@ pub inline fn Words.set_number(edit self, object: Int, index: Int, value: Int) f
 }
 
 fn Words.set_wide_number(edit self, object: Int, index: Int, value: Int) fails NoSuchSlot {
+  proved require @is_valid() and @places.is_object(object)
+  claim succeeds == (0 <= index < @places.at(object).numbers)
+  claim if fails { self == old self }
+  claim if succeeds {
+    @has_written(old self, @places.number_slot(object, index), value)
+  }
+
   slot = @number_slot(object, index)
   header = @low[object]
   if not is_wide(header) {
