@@ -5,6 +5,7 @@
 // garbage is skipped 64 words at a time without being read.
 import ./bits { all_ones, bits_from, clear_bit, has_bit, is_on, is_set, set_bit, set_bits }
 import ./layout { Address, first_address, nowhere }
+import ./places { Places }
 
 part proofs/marks
 
@@ -58,6 +59,42 @@ pub spec fn Marks.is_planned(self) -> Bool {
   opaque
   @counts.size == @blocks.size
     and every block, count in @counts { @origin + count == @rank(@origin + 64 * block) }
+}
+
+// Each marked object that runs into a stretch is recorded as its straddler.
+pub spec fn Marks.knows_straddlers(self, places: Places) -> Bool {
+  opaque
+  if @start == first_address {
+    every stretch, straddler in @straddlers {
+      edge = stretch * stretch_words
+      if straddler == nowhere {
+        not @is_marked(edge) or places.object_of(edge) == edge
+      } else {
+        straddler == places.object_of(edge)
+      }
+    }
+  }
+}
+
+// The marking is over: each object is either all marked or all unmarked, and has a destination.
+pub spec fn Marks.is_finished(self, places: Places) -> Bool {
+  opaque
+  places.is_valid()
+    and @end == places.top()
+    and places.object_of(@start) == @start
+    and @is_planned()
+    and @knows_straddlers(places)
+    and every word in 0..@end { @is_marked(word) == @is_marked(places.object_of(word)) }
+}
+
+// What each word is for, once the marked ones have moved.
+pub spec fn Marks.moved(self, places: Places) -> Places {
+  opaque
+
+  claim result.top() == @rank(@end) and result.next_id == places.next_id
+  claim every word in 0..result.top() { result.at(word) == places.at(@source(word)) }
+
+  Places { ..places, list: range_list(0, @rank(@end)).map(word => places.at(@source(word))) }
 }
 
 // Work on a large heap is shared between cores in stretches of this size.
@@ -157,12 +194,29 @@ pub simd fn Marks.add_all(edit self, blocks: [u64]) {
 
 // Calls `visit` with the start and end of each unbroken run of marked words in `from..to`.
 pub inline fn Marks.each_run(self, from: Address, to: Address, visit: fn(Address, Address)) {
-  var at = @next(from, to, is_marked: true)
-  while at < to {
-    end = @next(at, to, is_marked: false)
-    visit(at, end)
-    at = @next(end, to, is_marked: true)
+  var done = from
+  while @first_run(done, to) is some((start, end)) {
+    visit(start, end)
+    done = end
   }
+}
+
+// Returns the start and end of the first of those runs.
+pub inline fn Marks.first_run(self, from: Address, to: Address) -> (Address, Address)? {
+  claim if @origin <= from <= to {
+    if result is some((start, end)) {
+      from <= start < end <= to
+        and @is_marked(start)
+        and (end == to or not @is_marked(end))
+        and every word in from..end { @is_marked(word) == (word >= start) }
+    } else {
+      every word in from..to { not @is_marked(word) }
+    }
+  }
+
+  first = @next(from, to, is_marked: true)
+  if first >= to { return none }
+  (first, @next(first, to, is_marked: false))
 }
 
 // Returns the first word in `from..to` that's marked or unmarked, or `to` if there's none.

@@ -1,11 +1,16 @@
 // Reads and writes the objects that layout.stet describes.
 import parallel
 import ./layout {
-  Address, Header, Shape, high_half, is_wide, links_in, low_half, many_links, many_numbers,
-  narrow_number, numbers_in, wide_number, widened,
+  Address, Header, Shape, first_address, high_half, is_wide, links_in, low_half, many_links,
+  many_numbers, narrow_number, numbers_in, wide_number, widened,
 }
-import ./marks { Marks, stretch_words }
+import ./marks {
+  Marks, early_words_stay, moved_is_valid, object_moves_whole, order_is_kept, run_moves_whole,
+  stretch_words,
+}
 import ./places { Places }
+
+part proofs/words
 
 // The object doesn't have a link or a number with that index.
 pub type NoSuchSlot = link(Int) | number(Int)
@@ -207,43 +212,141 @@ fn Words.set_wide_number(edit self, object: Int, index: Int, value: Int) fails N
   @high[slot] = high_half(value)
 }
 
-// Slides the marked objects down to where the marks say that they go, and points their links to
-// their targets' new places.
-pub simd fn Words.compact(edit self, marks: Marks) {
-  if marks.is_worth_sharing() { return @compact_by_stretches(marks) }
-
-  marks.each_run(marks.start, marks.end, (from, end) => {
-    has_wide = relink(edit @low[from..end], from, from, @low[from], @high, marks)
-    @slide(from, end, marks.destination(from), has_wide)
-  })
+// A word's low half, with the new address of its target if it's a link that `compact` updates.
+pub spec fn Words.relinked(self, word: Int, marks: Marks) -> Int {
+  opaque
+  is_updated = word >= marks.start and marks.is_marked(word) and @places.is_link(word)
+  if is_updated { marks.rank(@low_at(word)) } else { @low_at(word) }
 }
 
-simd fn Words.compact_by_stretches(edit self, marks: Marks) {
+// Slides the marked objects down to where the marks say that they go, and points their links to
+// their targets' new places.
+pub fn Words.compact(edit self, marks: Marks) {
+  proved require @is_valid() and marks.is_finished(@places)
+  claim @places == marks.moved(old @places) and @is_valid()
+  claim every word in 0..@places.top() {
+    @low_at(word) == (old self).relinked(marks.source(word), marks)
+      and if @places.is_number(word) {
+        @number_at(word) == (old self).number_at(marks.source(word))
+      }
+  }
+
+  if marks.is_worth_sharing() {
+    have_wide = @relink_stretches(marks)
+    @slide_stretches(have_wide, marks, proof_only(old self))
+  } else {
+    @compact_by_runs(marks)
+  }
+
+  spec slid = self
+  @places = proof_only(marks.moved(@places))
+  proof objects_are_intact(old self, slid, self, marks)
+}
+
+simd fn Words.compact_by_runs(edit self, marks: Marks) {
+  proved require @is_valid() and marks.is_finished(@places)
+  claim @has_slid(old self, marks, marks.end)
+
+  proof nothing_has_slid(self, self, marks)
+  var done = marks.start
+  while marks.first_run(done, marks.end) is some((from, end)) {
+    invariant marks.start <= done <= marks.end
+    invariant done == marks.start or done == marks.end or not marks.is_marked(done)
+    invariant @has_slid(old self, marks, done)
+    invariant every word in done..@low.size { @low[word] == (old @low)[word] }
+
+    proof run_starts_at_object(marks, @places, from)
+    spec earlier = self
+    has_wide =
+      relink(edit @low[from..end], from, from, @low[from], @high, marks, proof_only(old self))
+    prove every word in from..end { @low[word] == (old self).relinked(word, marks) }
+    proof gap_is_skipped(old self, earlier, self, marks, done, from)
+    @slide(from, end, has_wide, marks, proof_only(old self))
+    done = end
+  }
+
+  proof gap_is_skipped(old self, self, self, marks, done, marks.end)
+}
+
+// Updates the links where they lie, and returns whether each stretch has part of a wide object.
+simd fn Words.relink_stretches(edit self, marks: Marks) -> List<Bool> {
+  proved require @is_valid() and marks.is_finished(@places) and marks.start == first_address
+  claim every word, low in @low { low == (old self).relinked(word, marks) }
+  claim (old self).is_wide_only_in(result, marks)
+
   // A stretch's first object can start in another core's part, so its header is read beforehand.
   headers = List.filled_by(marks.stretches(), stretch => @low[marks.first_object_in(stretch)])
-  bounds = List.filled_by(marks.stretches() + 1, stretch => min(stretch * stretch_words, marks.end))
+  var have_wide = List.filled(headers.size, false)
+  before: ProofOnly<Words> = proof_only(self)
   high = @high[..]
-  have_wide = parallel.map_parts(edit @low, bounds, (stretch, edit lows) => {
-    (start, end) = marks.bounds_of(stretch)
-    var has_wide = false
-    marks.each_run(start, end, (from, to) => {
-      edit run = lows[from - bounds[stretch]..to - bounds[stretch]]
-      (object, header) = if from == start {
-        (marks.first_object_in(stretch), headers[stretch])
-      } else {
-        (from, run[0])
-      }
+  edit low = @low[..]
+  parallel.each_index(headers.size, stretch => {
+    invariant every word in 0..low.size {
+      low[word]
+        == if word < stretch * stretch_words {
+          before.relinked(word, marks)
+        } else {
+          before.low[word]
+        }
+    }
 
-      if relink(edit run, from, object, header, high, marks) { has_wide = true }
-    })
+    invariant every earlier in 0..stretch {
+      have_wide[earlier]
+        or before.is_narrow(earlier * stretch_words, (earlier + 1) * stretch_words, marks)
+    }
 
-    has_wide
+    edit lows = low.chunk_up_to(stretch, stretch_words)
+    have_wide[stretch] = relink_stretch(edit lows, stretch, headers[stretch], high, marks, before)
   })
 
-  for stretch, has_wide in have_wide {
-    (start, end) = marks.bounds_of(stretch)
-    marks.each_run(start, end, (from, to) => @slide(from, to, marks.destination(from), has_wide))
+  have_wide
+}
+
+inline fn relink_stretch(
+  edit lows: [u32],
+  stretch: Size,
+  first_header: Header,
+  high: [u32],
+  marks: Marks,
+  before: ProofOnly<Words>,
+) -> Bool {
+  spec edge = stretch * stretch_words
+
+  proved require before.is_valid()
+    and marks.is_finished(before.places)
+    and marks.start == first_address
+  proved require edge < marks.end and high == before.high
+  proved require first_header == before.low_at(marks.first_object_in(stretch))
+  proved require lows.size == min(stretch_words, before.low.size - edge)
+  proved require every at, low in lows { low == before.low[edge + at] }
+  claim every at, low in lows { low == before.relinked(edge + at, marks) }
+  claim result or before.is_narrow(edge, edge + stretch_words, marks)
+
+  (start, end) = marks.bounds_of(stretch)
+  var has_wide = false, done = start
+  while marks.first_run(done, end) is some((from, to)) {
+    invariant start <= done <= end and (done == start or done == end or not marks.is_marked(done))
+    invariant every at, low in lows {
+      low
+        == if edge + at < done { before.relinked(edge + at, marks) } else { before.low[edge + at] }
+    }
+
+    invariant has_wide or before.is_narrow(edge, done, marks)
+
+    proof if from > start { run_starts_at_object(marks, before.places, from) }
+    edit run = lows[from - stretch * stretch_words..to - stretch * stretch_words]
+    (object, header) = if from == start {
+      (marks.first_object_in(stretch), first_header)
+    } else {
+      (from, run[0])
+    }
+
+    prove object == before.places.object_of(from)
+    if relink(edit run, from, object, header, high, marks, before) { has_wide = true }
+    done = to
   }
+
+  has_wide
 }
 
 // Updates the links in a run of marked words that starts at `from`, and returns whether any of its
@@ -255,22 +358,103 @@ inline fn relink(
   first_header: Header,
   high: [u32],
   marks: Marks,
+  before: ProofOnly<Words>,
 ) -> Bool {
+  proved require before.is_valid() and marks.is_planned()
+  proved require marks.start <= from < from + run.size <= before.places.top()
+  proved require first_object == before.places.object_of(from)
+    and first_header == before.low_at(first_object)
+  proved require every word in from..from + run.size { marks.is_marked(word) }
+  proved require every index, low in run { low == before.low_at(from + index) }
+  proved require high.size == before.high.size
+    and every word, half in high { word < first_object or half == before.high[word] }
+  claim every index, low in run { low == before.relinked(from + index, marks) }
+  claim result or before.is_narrow(from, from + run.size, marks)
+
   var at = first_object - from, header = first_header, all_headers = first_header
   loop {
+    invariant first_object <= from + at and at < run.size and before.places.is_object(from + at)
+    invariant from < before.places.end_of(from + at) and header == before.low_at(from + at)
+    invariant before.is_relinked_up_to(run, from, at, marks)
+    invariant is_wide(all_headers)
+      or not is_wide(header) and before.is_narrow(from, from + at, marks)
+
     shape = shape_of(from + at, header, high)
+    prove shape.links == before.places.at(from + at).links
+      and shape.numbers == before.places.at(from + at).numbers
+    prove every word in from + at..from + at + shape.words() {
+      before.places.object_of(word) == from + at
+        and before.places.is_link(word) == (0 < word - from - at <= shape.links)
+    }
+
     for slot in max(at + 1, 0)..min(at + 1 + shape.links, run.size) {
+      invariant before.is_relinked_up_to(run, from, slot, marks)
+
       run[slot] = marks.destination(run[slot])
     }
 
     at += shape.words()
     if at >= run.size { return is_wide(all_headers) }
     header = run[at]
+    prove is_wide(all_headers | header) == (is_wide(all_headers) or is_wide(header)) by bits
     all_headers |= header
   }
 }
 
-inline fn Words.slide(edit self, from: Address, end: Address, to: Address, has_wide: Bool) {
+simd fn Words.slide_stretches(
+  edit self,
+  have_wide: [Bool],
+  marks: Marks,
+  before: ProofOnly<Words>,
+) {
+  proved require marks.is_planned() and marks.start == first_address and marks.end <= @low.size
+  proved require @high == before.high and before.is_wide_only_in(have_wide, marks)
+  proved require every word, low in @low { low == before.relinked(word, marks) }
+  claim @has_slid(before, marks, marks.end)
+
+  proof nothing_has_slid(before, self, marks)
+  for stretch, has_wide in have_wide {
+    spec edge = min(max(stretch * stretch_words, first_address), marks.end)
+
+    invariant @has_slid(before, marks, edge)
+    invariant every word in edge..@low.size { @low[word] == (old @low)[word] }
+
+    (start, end) = marks.bounds_of(stretch)
+    var done = start
+    while marks.first_run(done, end) is some((from, to)) {
+      invariant start <= done <= end and @has_slid(before, marks, done)
+      invariant every word in done..@low.size { @low[word] == (old @low)[word] }
+
+      proof gap_is_skipped(before, self, self, marks, done, from)
+      @slide(from, to, has_wide, marks, before)
+      done = to
+    }
+
+    proof gap_is_skipped(before, self, self, marks, done, end)
+  }
+}
+
+// Moves a run of marked words, whose links have been updated, to its destination.
+inline fn Words.slide(
+  edit self,
+  from: Address,
+  end: Address,
+  has_wide: Bool,
+  marks: Marks,
+  before: ProofOnly<Words>,
+) {
+  proved require marks.is_planned()
+    and marks.start <= from <= end <= marks.end <= @low.size
+    and @has_slid(before, marks, from)
+  proved require every word in from..end { marks.is_marked(word) }
+  proved require every word in from..end { @low[word] == before.relinked(word, marks) }
+  proved require has_wide or before.is_narrow(from, end, marks)
+  claim @has_slid(before, marks, end)
+  claim every word in end..@low.size { @low[word] == (old @low)[word] }
+
+  proof order_is_kept(marks)
+  proof run_moves_whole(marks, from, end)
+  to = marks.destination(from)
   if from == to { return }
   @low.copy_items(from, to, end - from)
   if has_wide { @high.copy_items(from, to, end - from) }

@@ -77,3 +77,54 @@ proof fn rank_in_block(marks: Marks, block: Int, bit: Int) {
       == is_on(marks.blocks[block], bit - 1)
   }
 }
+
+proof fn rank_across(marks: Marks, from: Int, to: Int, is_marked: Bool) {
+  require 0 <= from <= to, every word in from..to { marks.is_marked(word) == is_marked }
+  claim marks.rank(to) == marks.rank(from) + if is_marked { to - from } else { 0 }
+
+  if from < to { rank_across(marks, from, to - 1, is_marked) }
+}
+
+pub proof fn run_moves_whole(marks: Marks, from: Int, to: Int) {
+  require 0 <= from, every word in from..to { marks.is_marked(word) }
+  claim every word in from..to + 1 { marks.rank(word) == marks.rank(from) + word - from } by {
+    rank_across(marks, from, word, true)
+  }
+}
+
+pub proof fn object_moves_whole(marks: Marks, places: Places, word: Int, other: Int) {
+  require marks.is_finished(places), 0 <= word < marks.end, marks.is_marked(word)
+  require places.object_of(word) <= other < places.end_of(word)
+  claim marks.is_marked(other) and marks.rank(other) == marks.rank(word) + other - word
+  claim marks.rank(other) < marks.rank(marks.end) and marks.source(marks.rank(other)) == other
+
+  run_moves_whole(marks, places.object_of(word), places.end_of(word))
+  source_undoes_rank(marks)
+}
+
+pub proof fn moved_is_valid(marks: Marks, places: Places) {
+  require marks.is_finished(places)
+  claim marks.moved(places).is_valid()
+
+  moved = marks.moved(places)
+  prove moved.top() > 0 and moved.at(0) == places.at(0) by {
+    object_moves_whole(marks, places, 0, 0)
+  }
+
+  prove every word in 0..moved.top() {
+    moved.object_of(word) == marks.rank(places.object_of(marks.source(word)))
+      and moved.end_of(word) <= moved.top()
+  } by {
+    source = marks.source(word)
+    object_moves_whole(marks, places, source, places.object_of(source))
+    object_moves_whole(marks, places, source, places.end_of(source) - 1)
+  }
+
+  prove every word in 0..moved.top() {
+    every other in moved.object_of(word)..moved.end_of(word) {
+      marks.source(other) == marks.source(word) + other - word
+    }
+  } by {
+    object_moves_whole(marks, places, marks.source(word), marks.source(word) + other - word)
+  }
+}
