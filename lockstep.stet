@@ -8,6 +8,7 @@
 pub module
 
 import ./core/digest { Digest }
+import ./core/graph { Graph }
 import ./core/layout { Address, Shape, first_address, nowhere }
 import ./core/marks { Marks }
 import ./core/roots { Roots }
@@ -182,14 +183,18 @@ pub fn ScriptHeap.checkpoint(edit self) -> List<Notice> {
 }
 
 fn ScriptHeap.tracer_from(self, start: Address) -> Tracer {
-  var tracer = Tracer.new(start, @space.top)
+  var tracer = Tracer.new(
+    start,
+    @space.top,
+    proof_only(Graph { words: @space.words, weak: @space.weak, follows_weak: true, allowed: [] }),
+  )
   @roots.offer_to(edit tracer)
   @space.offer_to(edit tracer)
   tracer
 }
 
 fn ScriptHeap.mark_observable(self, start: Address) -> Marks {
-  @tracer_from(start).mark_observable(@space.words)
+  @tracer_from(start).mark_observable(@space.words, @space.weak)
 }
 
 fn ScriptHeap.free_unmarked(edit self, marks: Marks) {

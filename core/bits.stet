@@ -65,6 +65,15 @@ pub inline fn set_bits(edit blocks: [u64], first: Size, count: Size) {
   }
 }
 
+// Clears each bit that's set in `others`.
+pub inline fn clear_all(edit blocks: [u64], others: [u64]) {
+  claim every bit: Int {
+    is_set(blocks, bit) == (is_set(old blocks, bit) and not is_set(others, bit))
+  }
+
+  for block, bits in others { blocks[block] &= ~bits }
+}
+
 // Clears the lowest bit that's on, and returns its number.
 pub inline fn take_lowest(edit bits: u64) -> Size {
   claim if old bits != 0 { result < 64 and is_on(old bits, result) }

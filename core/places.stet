@@ -82,3 +82,15 @@ pub spec fn Places.with_object(self, links: Int, numbers: Int) -> Places {
     range_list(0, 1 + links + numbers).map(offset => Place { id: @next_id, offset, links, numbers })
   Places { list: @list + added, next_id: @next_id + 1 }
 }
+
+pub proof fn words_of_object(places: Places, object: Int) {
+  require places.is_valid(), places.is_object(object)
+  claim object < places.end_of(object) <= places.top()
+  claim every word in 0..places.top() {
+    (places.object_of(word) == object) == (object <= word < places.end_of(object))
+  }
+
+  claim every word in object..places.end_of(object) {
+    places.at(word) == Place { ..places.at(object), offset: word - object }
+  }
+}
