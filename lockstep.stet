@@ -17,6 +17,7 @@ import ./core/space { Space }
 import ./core/tracer { Tracer }
 import ./core/watches { Watches }
 import ./core/words
+import ./ideal/objects { IdSet }
 
 pub type Root = roots.Root
 pub type Watch = watches.Watch
@@ -177,7 +178,7 @@ pub fn ScriptHeap.collect(edit self) {
 // watch first. Every console has to call this at the same point in its sequence of calls.
 pub fn ScriptHeap.checkpoint(edit self) -> List<Notice> {
   marks = @tracer_from(first_address).mark_reachable(@space.words, @space.weak)
-  @space.clear_weak_links(marks)
+  @space.clear_weak_links(marks, proof_only(IdSet { flags: [] }))
   @finish_full_collection(marks)
   @watches.take_notices()
 }

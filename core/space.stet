@@ -3,11 +3,16 @@
 //
 //     first_address      young_start        top        limit
 //     | old objects      | young objects    | nursery  | other free words |
+import ../ideal/objects { IdSet, Link, Objects }
+import ./graph { Graph }
 import ./layout { Address, Shape, first_address }
-import ./marks { Marks }
+import ./marks { Marks, early_words_stay, old_objects_stay, source_undoes_rank }
+import ./places { Places, words_of_object }
 import ./tracer { Tracer }
 import ./weak { WeakLinks }
-import ./words { Words }
+import ./words { Words, only_links_changed }
+
+part proofs/space
 
 pub type Space {
   pub readonly words: Words,
@@ -19,11 +24,64 @@ pub type Space {
   // that has been emptied and set again is here twice, until the list is next tidied.
   remembered: List<Address> = [],
   tidy_size: Size = smallest_tidy_size,
+  // Every object that there has ever been. Memory holds some of them.
+  pub readonly objects: ProofOnly<Objects> = proof_only(Objects {}),
 }
+  claim @words.is_valid() and @top == @words.places.top()
+  claim first_address <= @young_start <= @top <= @limit <= @words.low.size
+  claim @words.places.object_of(@young_start) == @young_start
+  claim has_sound_links(@words, @weak)
+  claim holds_objects(@words, @weak, @objects)
+  claim remembers_young_links(@words, @young_start, @remembered)
+
+// No link dangles, and only a link can be weak.
+spec fn has_sound_links(words: Words, weak: WeakLinks) -> Bool {
+  opaque
+  every word: Int {
+    if words.places.is_link(word) {
+      words.places.is_object(words.low_at(word))
+    } else {
+      not weak.is_weak(word)
+    }
+  }
+}
+
+// Each object in memory has the shape, the links and the numbers of the ideal one with its id.
+spec fn holds_objects(words: Words, weak: WeakLinks, objects: Objects) -> Bool {
+  opaque
+  objects.next_id() == words.places.next_id and every word in 0..words.places.top() {
+    place = words.places.at(word)
+    objects.link_count(place.id) == place.links
+      and objects.number_count(place.id) == place.numbers
+      and (if words.places.is_link(word) {
+        objects.link(place.id, place.offset - 1)
+          == Link { target: words.places.id(words.low_at(word)), is_weak: weak.is_weak(word) }
+      })
+      and if words.places.is_number(word) {
+        objects.number(place.id, place.offset - 1 - place.links) == words.number_at(word)
+      }
+  }
+}
+
+spec fn remembers_young_links(words: Words, young_start: Int, remembered: [Address]) -> Bool {
+  opaque
+  (every slot in remembered { slot < young_start and words.places.is_link(slot) })
+    and every slot: Address {
+      if words.places.is_link(slot) and slot < young_start <= words.low_at(slot) {
+        remembered.has(slot)
+      }
+    }
+}
+
+pub spec fn Space.places(self) -> Places { @words.places }
+pub spec fn Space.id(self, object: Int) -> Int { @words.places.id(object) }
 
 const smallest_tidy_size = 16_384
 
 pub fn Space.new(capacity: Size) -> Space {
+  claim result.objects == Objects {} and result.places() == Places {}
+  claim result.words.low.size == first_address + capacity
+
   Space { words: Words.new(first_address + capacity), weak: WeakLinks.new() }
 }
 
@@ -42,18 +100,35 @@ pub fn Space.prepare(edit self, words: Size) {
 
 pub inline fn Space.allocate(edit self, shape: Shape) -> Address {
   require shape.words() <= @ready_words()
+  claim result == old @top
+    and @places() == (old self).places().with_object(shape.links, shape.numbers)
+  claim @objects == (old @objects).with_new(shape.links, shape.numbers)
 
   object = @top
   @words.start_object(object, shape)
   @top = u32(object + shape.words())
+  @objects = proof_only(@objects.with_new(shape.links, shape.numbers))
+  proof object_is_added(old self, @words, shape)
   object
 }
 
 pub inline fn Space.set_number(edit self, object: Address, index: Int, value: Int) {
+  proved require @places().is_object(object)
+  claim succeeds == (0 <= index < (old @objects).number_count(@id(object)))
+  claim @objects == (old @objects).with_number(@id(object), index, value)
+
   @words.set_number(object, index, value)
+  @objects = proof_only(@objects.with_number(@words.places.id(object), index, value))
+  proof number_is_set(old self, @words, object, index, value)
 }
 
 pub inline fn Space.target(self, object: Address, index: Int) -> Address {
+  proved require @places().is_object(object)
+  claim succeeds == (0 <= index < @objects.link_count(@id(object)))
+  claim if succeeds {
+    @places().is_object(result) and @id(result) == @objects.link(@id(object), index).target
+  }
+
   target = @words.low[@words.link_slot(object, index)]
 
   // The target is about to be read. If it runs into a second cache line, both are fetched at once.
@@ -68,13 +143,27 @@ pub inline fn Space.set_link(
   target: Address,
   is_weak: Bool,
 ) {
+  proved require @places().is_object(object) and @places().is_object(target)
+  claim succeeds == (0 <= index < (old @objects).link_count(@id(object)))
+  claim @objects
+    == (old @objects).with_link(@id(object), index, Link { target: @id(target), is_weak })
+
   slot = @words.link_slot(object, index)
   if object < @young_start <= target and @words.low[slot] < @young_start { @remember(u32(slot)) }
   @words.low[slot] = target
   @weak.set(slot, is_weak)
+
+  spec link = Link { target: @words.places.id(target), is_weak }
+  @objects = proof_only(@objects.with_link(@words.places.id(object), index, link))
+  proof link_is_set(old self, @words, @weak, slot, target, is_weak)
 }
 
 fn Space.remember(edit self, slot: Address) {
+  proved require slot < @young_start and @places().is_link(slot)
+  claim every other: Address {
+    @remembered.has(other) == (other == slot or (old @remembered).has(other))
+  }
+
   @remembered.push(slot)
   if @remembered.size < @tidy_size { return }
   @remembered.sort_by_int(at => at)
@@ -82,42 +171,109 @@ fn Space.remember(edit self, slot: Address) {
   @tidy_size = max(2 * @remembered.size, smallest_tidy_size)
 }
 
-fn Space.forget_remembered(edit self) {
+// Makes all the objects young, or none of them. Either way, no link has to be remembered.
+fn Space.restart_young(edit self, start: Address) {
+  proved require start == first_address or start == @top
+
+  @young_start = start
   @remembered.clear()
   @tidy_size = smallest_tidy_size
 }
 
-// A collection of the young objects assumes that all the old ones are observable.
+// A collection of the young objects assumes that all the old ones are observable, so it may keep
+// any object.
+pub spec fn Space.can_start(self, graph: Graph, start: Int) -> Bool {
+  start == first_address
+    or start == @young_start and every object: Int {
+      if @places().is_object(object) { graph.allows(object) }
+    }
+}
+
 pub fn Space.offer_to(self, edit tracer: Tracer) {
+  proved require tracer.is_sound() and @can_start(tracer.graph, tracer.marks.start)
+  claim tracer.follows(old tracer)
+  claim every slot in 0..tracer.marks.start {
+    if @places().is_link(slot) { tracer.has_found(@words.low_at(slot)) }
+  }
+
   if tracer.marks.covers_whole_heap() { return }
-  for slot in @remembered { tracer.reach(@words.low[slot]) }
+  for at, slot in @remembered {
+    invariant tracer.follows(old tracer)
+    invariant every earlier in 0..at { tracer.has_found(@words.low_at(@remembered[earlier])) }
+
+    tracer.reach(@words.low[slot])
+  }
 }
 
 // How many words the next collection of the young objects will look at, if it comes now.
 pub fn Space.backlog(self) -> Int { Int(@top) - @young_start + @remembered.size }
 
 // Makes all the young objects old.
-pub fn Space.promote(edit self) {
-  @forget_remembered()
-  @young_start = @top
+pub fn Space.promote(edit self) { @restart_young(@top) }
+
+// No link of a marked object leads to an unmarked one, unless it's weak and those aren't followed.
+pub spec fn Space.is_closed(self, marks: Marks, follows_weak: Bool) -> Bool {
+  marks.is_finished(@places())
+    and (marks.start == first_address or marks.start == @young_start)
+    and every slot: Int {
+      if @places().is_link(slot)
+          and marks.is_marked(slot)
+          and (follows_weak or not @weak.is_weak(slot)) {
+        marks.is_marked(@words.low_at(slot))
+      }
+    }
+}
+
+pub spec fn Space.has_marked(self, ids: IdSet, marks: Marks) -> Bool {
+  every word in 0..@top { marks.is_marked(word) == ids.has(@id(word)) }
 }
 
 // Empties each weak link in a marked object whose target isn't marked.
-pub fn Space.clear_weak_links(edit self, marks: Marks) { @weak.clear_dead(edit @words.low, marks) }
+pub fn Space.clear_weak_links(edit self, marks: Marks, alive: ProofOnly<IdSet>) {
+  proved require marks.start == first_address
+    and @is_closed(marks, false)
+    and @has_marked(alive, marks)
+  claim @objects == (old @objects).without_dead_links(alive) and @is_closed(marks, true)
+
+  @weak.clear_dead(edit @words.low, marks)
+  @objects = proof_only(@objects.without_dead_links(alive))
+  proof dead_links_are_cleared(old self, @words, @weak, marks, alive)
+}
 
 // Frees the words that aren't marked, by sliding the marked objects down over them.
 pub fn Space.compact(edit self, marks: Marks) {
-  if marks.covers_whole_heap() {
-    @forget_remembered()
-    @young_start = first_address
-  }
+  proved require @is_closed(marks, true)
+  claim @places() == marks.moved((old self).places()) and @young_start == marks.start
 
-  // Every link is read before any is written, so one that's listed twice only moves once.
-  targets = @remembered.map(slot => marks.destination(@words.low[slot]))
-  for at, slot in @remembered { @words.low[slot] = targets[at] }
+  if marks.covers_whole_heap() { @restart_young(first_address) }
+  spec before = self
+  relink_remembered(edit @words, @remembered, marks)
+  spec relinked = @words
+  proof old_links_are_updated(before, relinked, marks)
   @weak.relocate(marks)
 
   @words.compact(marks)
+  proof survivors_are_intact(before, relinked, @words, @weak, marks)
   @top = marks.destination(marks.end)
   @limit = @top
+}
+
+// Every link is read before any is written, so one that's listed twice only moves once.
+fn relink_remembered(edit words: Words, remembered: [Address], marks: Marks) {
+  proved require marks.is_planned()
+  claim every word: Address {
+    low = (old words).low_at(word)
+    words.low_at(word) == if remembered.has(word) { marks.rank(low) } else { low }
+  }
+
+  targets = remembered.map(slot => marks.destination(words.low[slot]))
+  prove every at, slot in remembered { targets[at] == marks.rank(words.low_at(slot)) }
+  for at, slot in remembered {
+    invariant every word: Address {
+      low = (old words).low_at(word)
+      words.low_at(word) == if remembered[..at].has(word) { marks.rank(low) } else { low }
+    }
+
+    words.low[slot] = targets[at]
+  }
 }

@@ -128,3 +128,24 @@ pub proof fn moved_is_valid(marks: Marks, places: Places) {
     object_moves_whole(marks, places, marks.source(word), marks.source(word) + other - word)
   }
 }
+
+pub proof fn old_objects_stay(marks: Marks, places: Places) {
+  require marks.is_finished(places)
+  claim every word in 0..marks.start { marks.rank(word) == word and marks.source(word) == word }
+  claim marks.start <= marks.rank(marks.end)
+    and marks.moved(places).object_of(marks.start) == marks.start
+
+  source_undoes_rank(marks)
+  prove every word in 0..marks.start {
+    marks.rank(word) == word and marks.source(word) == word
+  } by {
+    early_words_stay(marks, word)
+  }
+
+  early_words_stay(marks, marks.start)
+  ranks_rise(marks, marks.start, marks.end)
+  if marks.start < marks.rank(marks.end) {
+    first = marks.source(marks.start)
+    object_moves_whole(marks, places, first, places.object_of(first))
+  }
+}

@@ -105,3 +105,19 @@ proof fn objects_are_intact(before: Words, slid: Words, now: Words, marks: Marks
     }
   }
 }
+
+pub proof fn only_links_changed(before: Words, now: Words) {
+  require before.is_valid(), now.has_only_new_lows(before)
+  require every word in 0..before.places.top() {
+    before.places.is_link(word) or now.low_at(word) == before.low_at(word)
+  }
+
+  claim now.is_valid()
+  claim every word: Int {
+    if now.places.is_number(word) { now.number_at(word) == before.number_at(word) }
+  }
+}
+
+pub spec fn Words.has_only_new_lows(self, before: Words) -> Bool {
+  @places == before.places and @high == before.high and @low.size == before.low.size
+}

@@ -1,0 +1,148 @@
+// Why memory still holds the ideal objects after each kind of change.
+part of space
+
+proof fn object_is_added(before: Space, words: Words, shape: Shape) {
+  require words.places == before.places().with_object(shape.links, shape.numbers)
+  require every word in 0..before.top {
+    words.low_at(word) == before.words.low_at(word)
+      and words.number_at(word) == before.words.number_at(word)
+  }
+
+  require every word in before.top + 1..words.places.top() {
+    words.low_at(word) == 0 and if words.places.is_number(word) { words.number_at(word) == 0 }
+  }
+
+  claim has_sound_links(words, before.weak)
+  claim holds_objects(words, before.weak, before.objects.with_new(shape.links, shape.numbers))
+  claim remembers_young_links(words, before.young_start, before.remembered)
+}
+
+proof fn number_is_set(before: Space, words: Words, object: Int, index: Int, value: Int) {
+  require before.places().is_object(object), 0 <= index < before.places().at(object).numbers
+  require words.places == before.places()
+  require words.has_written(before.words, words.places.number_slot(object, index), value)
+  claim has_sound_links(words, before.weak)
+  claim holds_objects(
+    words,
+    before.weak,
+    before.objects.with_number(before.id(object), index, value),
+  )
+  claim remembers_young_links(words, before.young_start, before.remembered)
+
+  words_of_object(words.places, object)
+}
+
+proof fn link_is_set(
+  before: Space,
+  words: Words,
+  weak: WeakLinks,
+  slot: Int,
+  target: Address,
+  is_weak: Bool,
+) {
+  spec place = before.places().at(slot)
+  spec link = Link { target: before.id(target), is_weak }
+
+  require before.places().is_link(slot),
+    before.places().is_object(target),
+    words.has_only_new_lows(before.words)
+  require every word: Int {
+    words.low_at(word) == if word == slot { target } else { before.words.low_at(word) }
+  }
+
+  require every word: Int {
+    weak.is_weak(word) == if word == slot { is_weak } else { before.weak.is_weak(word) }
+  }
+
+  claim words.is_valid() and has_sound_links(words, weak)
+  claim holds_objects(words, weak, before.objects.with_link(place.id, place.offset - 1, link))
+
+  only_links_changed(before.words, words)
+}
+
+proof fn dead_links_are_cleared(
+  before: Space,
+  words: Words,
+  weak: WeakLinks,
+  marks: Marks,
+  alive: IdSet,
+) {
+  require before.has_marked(alive, marks), words.has_only_new_lows(before.words)
+  require every word: Int {
+    is_dead = before.weak.is_dead(before.words.low, marks, word)
+    words.low_at(word) == (if is_dead { 0 } else { before.words.low_at(word) })
+      and weak.is_weak(word) == (before.weak.is_weak(word) and not is_dead)
+  }
+
+  claim words.is_valid() and has_sound_links(words, weak)
+  claim holds_objects(words, weak, before.objects.without_dead_links(alive))
+  claim remembers_young_links(words, before.young_start, before.remembered)
+
+  only_links_changed(before.words, words)
+}
+
+// `words` is this memory, with each link of an old object pointing to its target's destination.
+spec fn Space.has_old_links_updated(self, words: Words, marks: Marks) -> Bool {
+  words.is_valid() and words.places == @places() and every word: Int {
+    low = @words.low_at(word)
+    (if @places().is_link(word) {
+      words.low_at(word) == if word < marks.start { marks.rank(low) } else { low }
+    }) and if @places().is_number(word) { words.number_at(word) == @words.number_at(word) }
+  }
+}
+
+proof fn old_links_are_updated(before: Space, words: Words, marks: Marks) {
+  require marks.start == before.young_start, words.has_only_new_lows(before.words)
+  require every word: Address {
+    low = before.words.low_at(word)
+    words.low_at(word) == if before.remembered.has(word) { marks.rank(low) } else { low }
+  }
+
+  claim before.has_old_links_updated(words, marks)
+
+  only_links_changed(before.words, words)
+  prove every word in 0..marks.start { marks.rank(word) == word } by {
+    early_words_stay(marks, word)
+  }
+}
+
+proof fn survivors_are_intact(
+  before: Space,
+  relinked: Words,
+  words: Words,
+  weak: WeakLinks,
+  marks: Marks,
+) {
+  require before.is_closed(marks, true), marks.start == before.young_start
+  require before.has_old_links_updated(relinked, marks),
+    words.places == marks.moved(before.places())
+  require every word in 0..words.places.top() {
+    words.low_at(word) == relinked.relinked(marks.source(word), marks)
+      and if words.places.is_number(word) {
+        words.number_at(word) == relinked.number_at(marks.source(word))
+      }
+  }
+
+  require every word: Int {
+    weak.is_weak(word)
+      == (0 <= word < words.places.top() and before.weak.is_weak(marks.source(word)))
+  }
+
+  claim has_sound_links(words, weak) and holds_objects(words, weak, before.objects)
+  claim remembers_young_links(words, before.young_start, before.remembered)
+  claim marks.start <= words.places.top() and words.places.object_of(marks.start) == marks.start
+
+  source_undoes_rank(marks)
+  prove every word: Int {
+    if words.places.is_link(word) {
+      target = before.words.low_at(marks.source(word))
+      words.low_at(word) == marks.rank(target)
+        and words.places.is_object(words.low_at(word))
+        and words.places.id(words.low_at(word)) == before.id(target)
+    }
+  }
+
+  prove has_sound_links(words, weak)
+  prove holds_objects(words, weak, before.objects)
+  old_objects_stay(marks, before.places())
+}
