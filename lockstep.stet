@@ -75,7 +75,8 @@ pub inline fn ScriptHeap.allocate(edit self, links: Size = 0, numbers: Size = 0)
 
   size = 1 + links + numbers
   if size > @space.ready_words() { @make_room(size) }
-  @roots.add(@space.allocate(Shape { links: u32(links), numbers: u32(numbers) }))
+  object = @space.allocate(Shape { links: u32(links), numbers: u32(numbers) })
+  @roots.add(object, @space.words.places)
 }
 
 fn ScriptHeap.make_room(edit self, size: Int) {
@@ -96,7 +97,7 @@ pub inline fn ScriptHeap.release(edit self, root: Root) fails Released { @roots.
 
 // Returns a second root for the same object, which is released separately.
 pub inline fn ScriptHeap.duplicate(edit self, root: Root) -> Root fails Released {
-  @roots.add(@roots.address_of(root))
+  @roots.add(@roots.address_of(root), @space.words.places)
 }
 
 pub fn ScriptHeap.is_same_object(self, a: Root, b: Root) -> Bool fails Released {
@@ -124,7 +125,7 @@ pub inline fn ScriptHeap.set_number(edit self, object: Root, index: Int, value: 
 pub inline fn ScriptHeap.follow(edit self, object: Root, index: Int) -> Root?
     fails Released | NoSuchSlot {
   target = @space.target(@roots.address_of(object), index)
-  if target == nowhere { none } else { @roots.add(target) }
+  if target == nowhere { none } else { @roots.add(target, @space.words.places) }
 }
 
 // Makes a link keep `target` alive, or empties the link if that's none.
@@ -199,7 +200,7 @@ fn ScriptHeap.mark_observable(self, start: Address) -> Marks {
 }
 
 fn ScriptHeap.free_unmarked(edit self, marks: Marks) {
-  @roots.relocate(marks)
+  @roots.relocate(marks, @space.words.places)
   @watches.relocate(marks)
   @space.compact(marks)
 }

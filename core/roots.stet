@@ -2,16 +2,22 @@
 //
 // The host never sees an address. If it could keep one without telling the collector, then using it
 // later would work on a console that hadn't collected yet, and go wrong on one that had.
+import ../ideal/holds { Hold, Holds, Ticket }
 import ./digest { Digest }
-import ./layout { Address, nowhere }
-import ./marks { Marks }
+import ./graph { Graph }
+import ./layout { Address, first_address, nowhere }
+import ./marks { Marks, old_objects_stay, source_undoes_rank }
+import ./places { Places }
 import ./tracer { Tracer }
 
 // Keeps one object alive until it's released. The same calls give equal Roots on every console.
 // Nothing ties a Root to one heap, so use it only with the heap that it came from, or a copy.
 pub type Root { index: Int, serial: Int }
+  claim @serial > 0
 
 Root is Equal
+
+pub spec fn ticket_of(root: Root) -> Ticket { Ticket { place: root.index, serial: root.serial } }
 
 // The Root was used after its release.
 pub data Released {}
@@ -37,11 +43,69 @@ pub type Roots {
   // The entries that have been filled since the last promotion. No other can hold a young object.
   recent: List<u32> = [],
   last_serial: Int = 0,
+  pub readonly holds: ProofOnly<Holds> = proof_only(Holds {}),
+}
+  // The entries have the ideal table's serials.
+  claim @holds.all.size == @entries.size and @holds.made == @last_serial and @last_serial >= 0
+  claim every index, entry in @entries {
+    hold = @holds.all[index]
+    if entry.serial > 0 { hold.serial == entry.serial and hold.object > 0 } else { hold == Hold {} }
+  }
+  // The chain goes through the ideal table's vacant places in order, and through none twice.
+  claim @first_vacant == @holds.next_ticket().place
+  claim every at, index in @holds.vacant {
+    next = if at + 1 < @holds.vacant.size { @holds.vacant[at + 1] } else { @entries.size }
+    0 <= index < @entries.size and 0 <= next and @entries[index].serial == -1 - next
+  }
+  claim every j in 0..@holds.vacant.size {
+    every i in 0..j { @holds.vacant[i] != @holds.vacant[j] }
+  }
+  // Each recent entry is listed once, so a collection moves its address once.
+  claim every index in @recent { index < @entries.size and @entries[index].is_recent }
+  claim every index, entry in @entries {
+    if entry.is_recent {
+      any listed in @recent { listed == index }
+    }
+  }
+  claim every j in 0..@recent.size {
+    every i in 0..j { @recent[i] != @recent[j] }
+  }
+
+// Each root has the address of its own object.
+pub spec fn Roots.point_into(self, places: Places) -> Bool {
+  every index, entry in @entries {
+    places.is_object(entry.object()) and places.id(entry.object()) == @holds.all[index].object
+  }
+}
+
+// Only a recent entry holds a young object.
+pub spec fn Roots.know_young(self, young_start: Int) -> Bool {
+  every entry in @entries { entry.is_recent or entry.object() < young_start }
+}
+
+pub spec fn Roots.are_marked(self, marks: Marks) -> Bool {
+  every entry in @entries { marks.is_marked(entry.object()) }
+}
+
+pub spec fn Roots.are_found(self, tracer: Tracer) -> Bool {
+  every entry in @entries { tracer.has_found(entry.object()) }
+}
+
+pub spec fn Roots.are_allowed(self, graph: Graph) -> Bool {
+  every entry in @entries { graph.allows(entry.object()) }
 }
 
 pub fn Roots.new() -> Roots { Roots {} }
 
-pub inline fn Roots.add(edit self, address: Address) -> Root {
+pub inline fn Roots.add(edit self, address: Address, places: ProofOnly<Places>) -> Root {
+  proved require places.is_object(address) and places.id(address) > 0
+  claim ticket_of(result) == (old @holds).next_ticket()
+  claim @holds == (old @holds).with_root(places.id(address))
+  claim if (old self).point_into(places) { @point_into(places) }
+  claim every start: Address {
+    if (old self).know_young(start) { @know_young(start) }
+  }
+
   index = @first_vacant
   if not 0 <= index < @entries.size or not @entries[index].is_recent { @prepare_entry(index) }
 
@@ -51,14 +115,19 @@ pub inline fn Roots.add(edit self, address: Address) -> Root {
   @last_serial = serial
   entry.serial = serial
   entry.address = address
+  @holds = proof_only(@holds.with_root(places.id(address)))
   Root { index, serial }
 }
 
 // Sees that the first vacant entry exists, and is listed as recent.
 fn Roots.prepare_entry(edit self, index: Int) {
+  proved require index == @first_vacant
+    and (index == @entries.size or not @entries[index].is_recent)
+
   @recent.push(u32.of(index) else panic("a heap has at most 2^32 roots at once"))
   if index == @entries.size {
     @entries.push(Entry { serial: ~(index + 1), address: nowhere, is_recent: true })
+    @holds = proof_only(Holds { ..@holds, all: @holds.all + [Hold {}], vacant: [index] })
   } else {
     @entries[index].is_recent = true
   }
@@ -71,34 +140,85 @@ pub inline fn Roots.address_of(self, root: Root) -> Address fails Released {
 }
 
 pub inline fn Roots.release(edit self, root: Root) fails Released {
+  claim fails == ((old @holds).object_of(ticket_of(root)) == 0)
+  claim @holds == (old @holds).without(ticket_of(root))
+
   _ = @address_of(root)
   @entries[root.index].serial = ~@first_vacant
   @first_vacant = root.index
+  @holds = proof_only(@holds.without(ticket_of(root)))
 }
 
 pub fn Roots.offer_to(self, edit tracer: Tracer) {
+  proved require tracer.is_sound() and @are_allowed(tracer.graph)
+  proved require tracer.marks.start == first_address or @know_young(tracer.marks.start)
+  claim tracer.follows(old tracer) and @are_found(tracer)
+
   if tracer.marks.covers_whole_heap() {
-    for entry in @entries { tracer.reach(entry.object()) }
+    for at, entry in @entries {
+      invariant tracer.follows(old tracer)
+      invariant every earlier in 0..at { tracer.has_found(@entries[earlier].object()) }
+
+      tracer.reach(entry.object())
+    }
   } else {
-    for index in @recent { tracer.reach(@entries[index].object()) }
+    for at, index in @recent {
+      invariant tracer.follows(old tracer)
+      invariant every earlier in 0..at { tracer.has_found(@entries[@recent[earlier]].object()) }
+
+      tracer.reach(@entries[index].object())
+    }
   }
 }
 
-pub fn Roots.relocate(edit self, marks: Marks) {
+pub fn Roots.relocate(edit self, marks: Marks, places: ProofOnly<Places>) {
+  proved require marks.is_finished(places) and @point_into(places) and @are_marked(marks)
+  proved require marks.start == first_address or @know_young(marks.start)
+  claim @point_into(marks.moved(places))
+  claim if (old self).know_young(marks.start) { @know_young(marks.start) }
+
+  proof old_objects_stay(marks, places)
   if marks.covers_whole_heap() {
     for edit entry in @entries { entry.address = marks.destination(entry.object()) }
   } else {
-    for index in @recent {
+    for at, index in @recent {
+      invariant every other, entry in @entries {
+        before = (old @entries)[other]
+        is_moved = any earlier in 0..at { @recent[earlier] == other }
+        entry == Entry { ..before, address: entry.address }
+          and entry.address == if is_moved { marks.rank(before.object()) } else { before.address }
+      }
+
       @entries[index].address = marks.destination(@entries[index].object())
     }
   }
+
+  prove every index, entry in @entries {
+    entry.object() == marks.rank((old @entries)[index].object())
+  }
+
+  proof source_undoes_rank(marks)
 }
 
 pub fn Roots.backlog(self) -> Int { @recent.size }
 
 // Notes that no object is young now.
 pub fn Roots.promote(edit self) {
-  for index in @recent { @entries[index].is_recent = false }
+  claim @entries.size == old @entries.size
+  claim every index, entry in @entries { entry.object() == (old @entries)[index].object() }
+
+  for at, index in @recent {
+    invariant every other, entry in @entries {
+      before = (old @entries)[other]
+      entry == Entry {
+        ..before,
+        is_recent: before.is_recent and not any earlier in 0..at { @recent[earlier] == other },
+      }
+    }
+
+    @entries[index].is_recent = false
+  }
+
   @recent.clear()
 }
 
