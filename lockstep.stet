@@ -145,7 +145,7 @@ pub inline fn ScriptHeap.set_weak_link(edit self, object: Root, index: Int, targ
 // Asks for a notice with this tag, from the checkpoint that finds the object dead. A watch doesn't
 // keep its object alive, and an object can have any number of them.
 pub fn ScriptHeap.watch(edit self, object: Root, tag: Int) -> Watch fails Released {
-  @watches.add(@roots.address_of(object), tag)
+  @watches.add(@roots.address_of(object), tag, @space.words.places)
 }
 
 // Withdraws a watch. Returns false if it was already withdrawn, or its notice has been delivered.
@@ -181,7 +181,7 @@ pub fn ScriptHeap.checkpoint(edit self) -> List<Notice> {
   marks = @tracer_from(first_address).mark_reachable(@space.words, @space.weak)
   @space.clear_weak_links(marks, proof_only(IdSet { flags: [] }))
   @finish_full_collection(marks)
-  @watches.take_notices()
+  @watches.take_notices(proof_only(IdSet { flags: [] }))
 }
 
 fn ScriptHeap.tracer_from(self, start: Address) -> Tracer {
@@ -201,7 +201,7 @@ fn ScriptHeap.mark_observable(self, start: Address) -> Marks {
 
 fn ScriptHeap.free_unmarked(edit self, marks: Marks) {
   @roots.relocate(marks, @space.words.places)
-  @watches.relocate(marks)
+  @watches.relocate(marks, @space.words.places)
   @space.compact(marks)
 }
 

@@ -39,6 +39,12 @@ pub spec fn Places.number_slot(self, object: Int, index: Int) -> Int {
   object + 1 + @at(object).links + index
 }
 
+// Whether the object with this id is still in memory.
+pub spec fn Places.holds(self, id: Int) -> Bool {
+  opaque
+  any word in 0..@top() { @id(word) == id }
+}
+
 // The objects lie end to end, and each has an id of its own.
 pub spec fn Places.is_valid(self) -> Bool {
   opaque

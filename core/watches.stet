@@ -2,14 +2,19 @@
 //
 // A watch doesn't let a script see its object, so a private collection may free that. The watch
 // then stays in its place in the table until a checkpoint, so nothing shows when the object went.
+import ../ideal/objects { IdSet }
+import ../ideal/requests { Requests }
 import ./digest { Digest }
-import ./layout { Address, nowhere }
-import ./marks { Marks }
+import ./layout { Address, first_address, nowhere }
+import ./marks { Marks, old_objects_stay, source_undoes_rank, unmarked_objects_go }
+import ./places { Places }
 
 // A request for one notice. The same calls give equal Watches on every console.
 pub type Watch { serial: Int }
 
 Watch is Equal
+
+pub spec fn serial_of(watch: Watch) -> Int { watch.serial }
 
 // Says that a watched object has died. `tag` is the number that was given with the watch.
 pub data Notice { watch: Watch, tag: Int }
@@ -25,6 +30,7 @@ pub type Watches {
   last_serial: Int = 0,
   // The last serial at the last promotion. Only a later watch can be on a young object.
   promoted_serial: Int = 0,
+  pub readonly requests: ProofOnly<Requests> = proof_only(Requests {}),
 }
   // The entries are in the order in which they were added, and no serial is used twice.
   claim every j in 0..@entries.size {
@@ -32,6 +38,53 @@ pub type Watches {
   }
   claim every entry in @entries { entry.serial <= @last_serial }
   claim @canceled == @entries.count(entry => entry.is_canceled)
+  // The entries that aren't canceled are exactly the ideal heap's waiting watches.
+  claim @requests.all.size == @last_serial and @promoted_serial <= @last_serial
+  claim every entry in @entries {
+    request = @requests.at(entry.serial)
+    entry.serial > 0 and request.tag == entry.tag and request.is_waiting == not entry.is_canceled
+  }
+  claim every serial: Int {
+    if @requests.at(serial).is_waiting {
+      any entry in @entries { entry.serial == serial }
+    }
+  }
+
+// Each watch has the address of its own object, unless that has been freed.
+pub spec fn Watches.point_into(self, places: Places) -> Bool {
+  every entry in @entries {
+    id = @requests.at(entry.serial).object
+    0 < id < places.next_id
+      and if entry.target == nowhere {
+        not places.holds(id)
+      } else {
+        places.is_object(entry.target) and places.id(entry.target) == id
+      }
+  }
+}
+
+// Only a recent watch is on a young object.
+pub spec fn Watches.know_young(self, young_start: Int) -> Bool {
+  every entry in @entries {
+    entry.serial > @promoted_serial or entry.target < young_start
+  }
+}
+
+// No watch has been added, and none has another target.
+pub spec fn Watches.are_among(self, before: Watches) -> Bool {
+  @promoted_serial == before.promoted_serial and every entry in @entries {
+    @requests.at(entry.serial).object == before.requests.at(entry.serial).object
+      and any earlier in before.entries {
+        earlier.serial == entry.serial and earlier.target == entry.target
+      }
+  }
+}
+
+// These are the notices of exactly the waiting watches on dead objects, oldest first.
+pub spec fn are_due(notices: [Notice], requests: Requests, alive: IdSet) -> Bool {
+  notices.map(notice => notice.watch.serial) == requests.due(alive)
+    and every notice in notices { notice.tag == requests.at(notice.watch.serial).tag }
+}
 
 // Whether a watch has been neither canceled nor delivered. Its object plays no part in that.
 pub spec fn Watches.is_waiting(self, watch: Watch) -> Bool {
@@ -40,11 +93,14 @@ pub spec fn Watches.is_waiting(self, watch: Watch) -> Bool {
 
 pub fn Watches.new() -> Watches { Watches {} }
 
-pub fn Watches.add(edit self, target: Address, tag: Int) -> Watch {
+pub fn Watches.add(edit self, target: Address, tag: Int, places: ProofOnly<Places>) -> Watch {
   claim result.serial > old @last_serial
   claim @entries
     == old @entries + [Entry { serial: result.serial, tag, target, is_canceled: false }]
+  claim serial_of(result) == (old @requests).next_serial()
+  claim @requests == (old @requests).with_watch(places.id(target), tag)
 
+  @requests = proof_only(@requests.with_watch(places.id(target), tag))
   @last_serial += 1
   @entries.push(Entry { serial: @last_serial, tag, target, is_canceled: false })
   Watch { serial: @last_serial }
@@ -58,11 +114,15 @@ pub fn Watches.cancel(edit self, watch: Watch) -> Bool {
     @is_waiting(other) == (other != watch and (old self).is_waiting(other))
   }
 
+  claim result == (old @requests).at(serial_of(watch)).is_waiting
+  claim @requests == (old @requests).without(serial_of(watch)) and @are_among(old self)
+
   at = @entries.partition_point(entry => entry.serial < watch.serial)
   edit found = @entries.get(at) else return false
   if found.serial != watch.serial or found.is_canceled { return false }
   found.is_canceled = true
   @canceled += 1
+  @requests = proof_only(@requests.without(watch.serial))
 
   // Canceled entries are removed in batches, to spread the cost of closing the gaps.
   if @canceled > @entries.size / 2 {
@@ -74,7 +134,12 @@ pub fn Watches.cancel(edit self, watch: Watch) -> Bool {
 }
 
 // Follows the objects that move, and notes those that are freed.
-pub fn Watches.relocate(edit self, marks: Marks) {
+pub fn Watches.relocate(edit self, marks: Marks, places: ProofOnly<Places>) {
+  proved require marks.is_finished(places) and @point_into(places)
+  proved require marks.start == first_address or @know_young(marks.start)
+  claim @point_into(marks.moved(places))
+  claim if (old self).know_young(marks.start) { @know_young(marks.start) }
+
   // Nothing but the targets changes, so no watch is lost, delivered or moved in the order.
   claim @entries.size == old @entries.size
   claim every at, entry in @entries {
@@ -83,6 +148,15 @@ pub fn Watches.relocate(edit self, marks: Marks) {
 
   first = if marks.covers_whole_heap() { 0 } else { @first_recent() }
   for edit entry in @entries[first..] { entry.target = marks.destination_if_kept(entry.target) }
+
+  proof old_objects_stay(marks, places)
+  prove every at, entry in @entries {
+    target = (old @entries)[at].target
+    entry.target == if marks.is_marked(target) { marks.rank(target) } else { 0 }
+  }
+
+  proof source_undoes_rank(marks)
+  proof unmarked_objects_go(marks, places)
 }
 
 fn Watches.first_recent(self) -> Int {
@@ -95,7 +169,14 @@ pub fn Watches.backlog(self) -> Int { @entries.size - @first_recent() }
 pub fn Watches.promote(edit self) { @promoted_serial = @last_serial }
 
 // Removes the watches whose objects have been freed, and returns their notices, oldest watch first.
-pub fn Watches.take_notices(edit self) -> List<Notice> {
+pub fn Watches.take_notices(edit self, alive: ProofOnly<IdSet>) -> List<Notice> {
+  proved require every entry in @entries {
+    (entry.target == nowhere) == not alive.has(@requests.at(entry.serial).object)
+  }
+
+  claim are_due(result, old @requests, alive)
+  claim @requests == (old @requests).without_due(alive) and @are_among(old self)
+
   claim every j in 0..result.size {
     every i in 0..j { result[i].watch.serial < result[j].watch.serial }
   }
@@ -119,6 +200,8 @@ pub fn Watches.take_notices(edit self) -> List<Notice> {
   notices = @entries
     .filter(entry => entry.target == nowhere and not entry.is_canceled)
     .map(entry => entry.notice())
+  proof notices_are_due(notices, @requests, alive)
+  @requests = proof_only(@requests.without_due(alive))
   @entries.retain(entry => entry.target != nowhere and not entry.is_canceled)
   @canceled = 0
   notices
@@ -135,4 +218,27 @@ pub fn Watches.add_to(self, edit digest: Digest, marks: Marks) {
     digest.add_int(entry.tag)
     digest.add(marks.destination_if_kept(entry.target))
   }
+}
+
+proof fn notices_are_due(notices: [Notice], requests: Requests, alive: IdSet) {
+  require every j in 0..notices.size {
+    every i in 0..j { notices[i].watch.serial < notices[j].watch.serial }
+  }
+
+  require every notice in notices { requests.is_due(notice.watch.serial, alive) }
+  require every serial in 1..requests.next_serial() {
+    if requests.is_due(serial, alive) {
+      any notice in notices { notice.watch.serial == serial }
+    }
+  }
+
+  claim notices.map(notice => notice.watch.serial) == requests.due(alive)
+
+  (serials, due) = (notices.map(notice => notice.watch.serial), requests.due(alive))
+  prove every serial in serials { due.has(serial) } by {
+    prove range_list(1, requests.next_serial())[serial - 1] == serial
+  }
+
+  prove every serial in due { serials.has(serial) } by { prove requests.is_due(serial, alive) }
+  same_members_sorted(serials, due, (a, b) => a < b)
 }

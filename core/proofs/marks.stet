@@ -149,3 +149,19 @@ pub proof fn old_objects_stay(marks: Marks, places: Places) {
     object_moves_whole(marks, places, first, places.object_of(first))
   }
 }
+
+pub proof fn unmarked_objects_go(marks: Marks, places: Places) {
+  require marks.is_finished(places)
+  claim every id in 0..places.next_id {
+    if marks.moved(places).holds(id) { places.holds(id) }
+  }
+
+  claim every word in 0..marks.end {
+    marks.moved(places).holds(places.id(word)) == marks.is_marked(word)
+  }
+
+  source_undoes_rank(marks)
+  prove every word in 0..marks.end {
+    if marks.is_marked(word) { marks.moved(places).id(marks.rank(word)) == places.id(word) }
+  }
+}
