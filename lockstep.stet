@@ -10,14 +10,18 @@ pub module
 import ./core/digest { Digest }
 import ./core/graph { Graph }
 import ./core/layout { Address, Shape, first_address, nowhere }
-import ./core/marks { Marks }
-import ./core/roots { Roots }
+import ./core/marks { Marks, unmarked_objects_go }
+import ./core/places { addresses_are_found }
+import ./core/roots { Roots, ticket_of }
 import ./core/series
-import ./core/space { Space }
+import ./core/space { Space, ideal_link_is_held, link_is_ideal, words_add_up }
 import ./core/tracer { Tracer }
-import ./core/watches { Watches }
+import ./core/watches { Watches, are_due, serial_of }
 import ./core/words
+import ./ideal/heap { IdealHeap }
 import ./ideal/objects { IdSet }
+
+part proofs/lockstep
 
 pub type Root = roots.Root
 pub type Watch = watches.Watch
@@ -53,10 +57,27 @@ pub type ScriptHeap {
   pub readonly young_collections: Int = 0,
   pub readonly full_collections: Int = 0,
 }
+  claim @roots.point_into(@space.places()) and @roots.know_young(@space.young_start)
+  claim @watches.point_into(@space.places()) and @watches.know_young(@space.young_start)
+  claim every method { @capacity() == (old self).capacity() }
+
+// All that a script can see of the heap. Each call below claims what it answers and what it changes
+// in terms of this alone, apart from `OutOfMemory`, the statistics and the checksum.
+spec fn ScriptHeap.ideal(self) -> IdealHeap {
+  IdealHeap { objects: @space.objects, holds: @roots.holds, requests: @watches.requests }
+}
+
+// The id of a root's object in the ideal heap, or 0 if the root has been released.
+spec fn ScriptHeap.id(self, root: Root) -> Int { @ideal().holds.object_of(ticket_of(root)) }
+
+// The heap's size in words.
+spec fn ScriptHeap.capacity(self) -> Int { @space.words.low.size - first_address }
 
 // `nursery` is how many bytes are allocated between collections of the young objects, if there's
 // room. Consoles needn't agree on either size.
 pub fn ScriptHeap.new(memory: Memory, nursery: Memory = default_nursery) -> ScriptHeap {
+  claim result.ideal() == IdealHeap {} and result.capacity() == memory / word_bytes
+
   var heap = ScriptHeap {
     space: Space.new(memory / word_bytes),
     roots: Roots.new(),
@@ -71,15 +92,29 @@ pub fn ScriptHeap.new(memory: Memory, nursery: Memory = default_nursery) -> Scri
 // Makes an object whose links are empty and whose numbers are 0. It collects first if it has to.
 pub inline fn ScriptHeap.allocate(edit self, links: Size = 0, numbers: Size = 0) -> Root
     fails OutOfMemory {
+  spec before = (old self).ideal()
+
+  // Garbage never makes it fail.
+  claim fails == (before.needed_words() + 1 + links + numbers > @capacity())
+  claim if succeeds { ticket_of(result) == before.holds.next_ticket() }
+  claim @ideal() == if succeeds { before.with_object(links, numbers) } else { before }
   claim Space.clear_weak_links never called and Watches.take_notices never called
 
   size = 1 + links + numbers
   if size > @space.ready_words() { @make_room(size) }
+  proof nothing_observable_is_missing(self)
   object = @space.allocate(Shape { links: u32(links), numbers: u32(numbers) })
   @roots.add(object, @space.words.places)
 }
 
 fn ScriptHeap.make_room(edit self, size: Int) {
+  claim @ideal() == (old self).ideal()
+  claim if fails {
+    @ideal().needed_words() + size > @capacity()
+  } else {
+    size <= @space.ready_words()
+  }
+
   if @space.top > @space.young_start { @collect_young() }
   if @space.free_words() < max(size, @low_words) { @collect() }
   if @space.free_words() < size { fail OutOfMemory {} }
@@ -93,37 +128,86 @@ fn ScriptHeap.reset_low_words(edit self) {
 }
 
 // Gives up a root. Each one that a call returns has to be released, or its object never dies.
-pub inline fn ScriptHeap.release(edit self, root: Root) fails Released { @roots.release(root) }
+pub inline fn ScriptHeap.release(edit self, root: Root) fails Released {
+  spec before = (old self).ideal()
+
+  claim fails == ((old self).id(root) == 0)
+  claim @ideal() == IdealHeap { ..before, holds: before.holds.without(ticket_of(root)) }
+
+  @roots.release(root)
+}
 
 // Returns a second root for the same object, which is released separately.
 pub inline fn ScriptHeap.duplicate(edit self, root: Root) -> Root fails Released {
+  spec before = (old self).ideal()
+
+  claim fails == ((old self).id(root) == 0)
+  claim if succeeds { ticket_of(result) == before.holds.next_ticket() }
+  claim @ideal() == if succeeds { before.with_root((old self).id(root)) } else { before }
+
   @roots.add(@roots.address_of(root), @space.words.places)
 }
 
 pub fn ScriptHeap.is_same_object(self, a: Root, b: Root) -> Bool fails Released {
+  claim fails == (@id(a) == 0 or @id(b) == 0)
+  claim if succeeds { result == (@id(a) == @id(b)) }
+
   @roots.address_of(a) == @roots.address_of(b)
 }
 
 pub fn ScriptHeap.link_count(self, object: Root) -> Size fails Released {
+  claim fails == (@id(object) == 0)
+  claim if succeeds { result == @ideal().objects.link_count(@id(object)) }
+
   @space.words.shape(@roots.address_of(object)).links
 }
 
 pub fn ScriptHeap.number_count(self, object: Root) -> Size fails Released {
+  claim fails == (@id(object) == 0)
+  claim if succeeds { result == @ideal().objects.number_count(@id(object)) }
+
   @space.words.shape(@roots.address_of(object)).numbers
 }
 
 pub inline fn ScriptHeap.number(self, object: Root, index: Int) -> Int fails Released | NoSuchSlot {
+  claim (fails Released) == (@id(object) == 0)
+  claim succeeds == (0 <= index < @ideal().objects.number_count(@id(object)))
+  claim if succeeds { result == @ideal().objects.number(@id(object), index) }
+
   @space.words.number(@roots.address_of(object), index)
 }
 
 pub inline fn ScriptHeap.set_number(edit self, object: Root, index: Int, value: Int)
     fails Released | NoSuchSlot {
+  spec before = (old self).ideal()
+  spec id = (old self).id(object)
+
+  claim (fails Released) == (id == 0)
+  claim succeeds == (0 <= index < before.objects.number_count(id))
+  claim @ideal() == IdealHeap { ..before, objects: before.objects.with_number(id, index, value) }
+
   @space.set_number(@roots.address_of(object), index, value)
 }
 
 // Returns a new root for a link's target, or none if the link is empty or has been cleared.
 pub inline fn ScriptHeap.follow(edit self, object: Root, index: Int) -> Root?
     fails Released | NoSuchSlot {
+  spec before = (old self).ideal()
+  spec id = (old self).id(object)
+  spec found = before.objects.link(id, index).target
+
+  claim (fails Released) == (id == 0)
+  claim succeeds == (0 <= index < before.objects.link_count(id))
+  claim if succeeds {
+    if result is some(root) {
+      found != 0 and ticket_of(root) == before.holds.next_ticket()
+    } else {
+      found == 0
+    }
+  }
+
+  claim @ideal() == if found == 0 { before } else { before.with_root(found) }
+
   target = @space.target(@roots.address_of(object), index)
   if target == nowhere { none } else { @roots.add(target, @space.words.places) }
 }
@@ -131,6 +215,15 @@ pub inline fn ScriptHeap.follow(edit self, object: Root, index: Int) -> Root?
 // Makes a link keep `target` alive, or empties the link if that's none.
 pub inline fn ScriptHeap.set_link(edit self, object: Root, index: Int, target: Root?)
     fails Released | NoSuchSlot {
+  spec before = (old self).ideal()
+  spec id = (old self).id(object)
+  spec target_id = if target is some(held) { (old self).id(held) } else { 0 }
+
+  claim (fails Released) == (id == 0 or target is not none and target_id == 0)
+  claim if not fails Released(_) { succeeds == (0 <= index < before.objects.link_count(id)) }
+  claim @ideal()
+    == if succeeds { before.with_link(id, index, target_id, is_weak: false) } else { before }
+
   holder = @roots.address_of(object)
   address = if target is some(root) { @roots.address_of(root) } else { nowhere }
   @space.set_link(holder, index, address, is_weak: false)
@@ -139,38 +232,72 @@ pub inline fn ScriptHeap.set_link(edit self, object: Root, index: Int, target: R
 // Makes a link lead to `target` until a checkpoint finds that object dead, and clears the link.
 pub inline fn ScriptHeap.set_weak_link(edit self, object: Root, index: Int, target: Root)
     fails Released | NoSuchSlot {
+  spec before = (old self).ideal()
+  spec id = (old self).id(object)
+  spec target_id = (old self).id(target)
+
+  claim (fails Released) == (id == 0 or target_id == 0)
+  claim succeeds == (target_id != 0 and 0 <= index < before.objects.link_count(id))
+  claim @ideal()
+    == if succeeds { before.with_link(id, index, target_id, is_weak: true) } else { before }
+
   @space.set_link(@roots.address_of(object), index, @roots.address_of(target), is_weak: true)
 }
 
 // Asks for a notice with this tag, from the checkpoint that finds the object dead. A watch doesn't
 // keep its object alive, and an object can have any number of them.
 pub fn ScriptHeap.watch(edit self, object: Root, tag: Int) -> Watch fails Released {
+  spec before = (old self).ideal()
+  spec id = (old self).id(object)
+
+  claim fails == (id == 0)
+  claim if succeeds { serial_of(result) == before.requests.next_serial() }
+  claim @ideal()
+    == if succeeds {
+      IdealHeap { ..before, requests: before.requests.with_watch(id, tag) }
+    } else {
+      before
+    }
+
   @watches.add(@roots.address_of(object), tag, @space.words.places)
 }
 
 // Withdraws a watch. Returns false if it was already withdrawn, or its notice has been delivered.
-pub fn ScriptHeap.cancel(edit self, watch: Watch) -> Bool { @watches.cancel(watch) }
+pub fn ScriptHeap.cancel(edit self, watch: Watch) -> Bool {
+  spec before = (old self).ideal()
+
+  claim result == before.requests.at(serial_of(watch)).is_waiting
+  claim @ideal() == IdealHeap { ..before, requests: before.requests.without(serial_of(watch)) }
+
+  @watches.cancel(watch)
+}
 
 // Frees the recent garbage, in a time that doesn't depend on how many old objects there are. A
 // console may call this whenever it likes.
 pub fn ScriptHeap.collect_young(edit self) {
+  claim @ideal() == (old self).ideal()
   claim Space.clear_weak_links never called and Watches.take_notices never called
 
-  @free_unmarked(@mark_observable(@space.young_start))
+  marks = @mark_observable(@space.young_start)
+  free_unmarked(edit @space, edit @roots, edit @watches, marks)
   @young_collections += 1
 
   // A few survivors are probably temporaries that happened to be in use, and only a full collection
   // could free them if they became old. So they stay young for as long as looking at them again is
   // cheap beside the allocation that comes in between.
   backlog = @space.backlog() + @roots.backlog() + @watches.backlog()
-  if backlog > min(@nursery_words, @space.free_words()) / 8 { @promote() }
+  if backlog > min(@nursery_words, @space.free_words()) / 8 {
+    promote(edit @space, edit @roots, edit @watches)
+  }
 }
 
 // Frees every object that no script could observe again. A console may call this whenever it likes.
 pub fn ScriptHeap.collect(edit self) {
+  claim @ideal() == (old self).ideal() and @space.used_words() == @ideal().needed_words()
   claim Space.clear_weak_links never called and Watches.take_notices never called
 
-  @finish_full_collection(@mark_observable(first_address))
+  @finish_full_collection(@mark_observable(first_address), proof_only(@ideal().observable()))
+  proof words_add_up(@space, @ideal().observable())
   @full_collections += 1
 }
 
@@ -178,43 +305,91 @@ pub fn ScriptHeap.collect(edit self) {
 // them. Returns the notices for all the objects that have died since the last checkpoint, oldest
 // watch first. Every console has to call this at the same point in its sequence of calls.
 pub fn ScriptHeap.checkpoint(edit self) -> List<Notice> {
-  marks = @tracer_from(first_address).mark_reachable(@space.words, @space.weak)
-  @space.clear_weak_links(marks, proof_only(IdSet { flags: [] }))
-  @finish_full_collection(marks)
-  @watches.take_notices(proof_only(IdSet { flags: [] }))
+  spec before = (old self).ideal()
+
+  claim @ideal() == before.after_checkpoint()
+  claim are_due(result, before.requests, before.alive())
+
+  alive: ProofOnly<IdSet> = proof_only(before.alive())
+  marks = @mark_alive()
+  @space.clear_weak_links(marks, alive)
+  @finish_full_collection(marks, alive)
+  @watches.take_notices(alive)
 }
 
-fn ScriptHeap.tracer_from(self, start: Address) -> Tracer {
-  var tracer = Tracer.new(
-    start,
-    @space.top,
-    proof_only(Graph { words: @space.words, weak: @space.weak, follows_weak: true, allowed: [] }),
-  )
+fn ScriptHeap.tracer_from(self, start: Address, follows_weak: ProofOnly<Bool>) -> Tracer {
+  proved require start == first_address or start == @space.young_start
+  claim result.is_on_track() and result.graph == @graph(start, follows_weak)
+  claim result.marks.start == start and @roots.are_found(result)
+  claim every slot in 0..start {
+    if @space.places().is_link(slot) { result.has_found(@space.words.low_at(slot)) }
+  }
+
+  proof graph_is_valid(self, start, follows_weak)
+  var tracer = Tracer.new(start, @space.top, proof_only(@graph(start, follows_weak)))
   @roots.offer_to(edit tracer)
   @space.offer_to(edit tracer)
   tracer
 }
 
 fn ScriptHeap.mark_observable(self, start: Address) -> Marks {
-  @tracer_from(start).mark_observable(@space.words, @space.weak)
+  proved require start == first_address or start == @space.young_start
+  claim result.start == start and @is_marked_by(result, follows_weak: true)
+
+  marks =
+    @tracer_from(start, follows_weak: proof_only(true)).mark_observable(@space.words, @space.weak)
+  proof marks_are_exact(self, marks, true)
+  marks
 }
 
-fn ScriptHeap.free_unmarked(edit self, marks: Marks) {
-  @roots.relocate(marks, @space.words.places)
-  @watches.relocate(marks, @space.words.places)
-  @space.compact(marks)
+fn ScriptHeap.mark_alive(self) -> Marks {
+  claim result.start == first_address and @is_marked_by(result, follows_weak: false)
+
+  tracer = @tracer_from(first_address, follows_weak: proof_only(false))
+  marks = tracer.mark_reachable(@space.words, @space.weak)
+  proof marks_are_exact(self, marks, false)
+  marks
 }
 
-fn ScriptHeap.finish_full_collection(edit self, marks: Marks) {
-  @free_unmarked(marks)
-  @promote()
+// This and `promote` take the heap's parts, which only agree again once all three have changed.
+fn free_unmarked(edit space: Space, edit roots: Roots, edit watches: Watches, marks: Marks) {
+  spec knew_young = (old roots).know_young(marks.start) and (old watches).know_young(marks.start)
+
+  proved require space.is_closed(marks, true) and roots.are_marked(marks)
+  proved require roots.point_into(space.places()) and watches.point_into(space.places())
+  proved require marks.start == first_address or knew_young
+  claim space.places() == marks.moved((old space).places()) and space.young_start == marks.start
+  claim roots.point_into(space.places()) and watches.point_into(space.places())
+  claim if knew_young {
+    roots.know_young(marks.start) and watches.know_young(marks.start)
+  }
+
+  roots.relocate(marks, space.words.places)
+  watches.relocate(marks, space.words.places)
+  space.compact(marks)
+}
+
+fn promote(edit space: Space, edit roots: Roots, edit watches: Watches) {
+  proved require roots.point_into(space.places()) and watches.point_into(space.places())
+  claim roots.point_into(space.places()) and roots.know_young(space.young_start)
+  claim watches.point_into(space.places()) and watches.know_young(space.young_start)
+
+  space.promote()
+  roots.promote()
+  watches.promote()
+}
+
+fn ScriptHeap.finish_full_collection(edit self, marks: Marks, kept: ProofOnly<IdSet>) {
+  proved require marks.start == first_address
+    and @space.is_closed(marks, true)
+    and @roots.are_marked(marks)
+  proved require @space.has_marked(kept, marks) and @space.holds_all(kept)
+  claim @ideal() == (old self).ideal() and @space.holds_just(kept)
+
+  proof survivors_are_kept(@space, marks, kept)
+  free_unmarked(edit @space, edit @roots, edit @watches, marks)
+  promote(edit @space, edit @roots, edit @watches)
   @reset_low_words()
-}
-
-fn ScriptHeap.promote(edit self) {
-  @space.promote()
-  @roots.promote()
-  @watches.promote()
 }
 
 // A hash of all that a script could observe: the roots, the objects that any links lead to from

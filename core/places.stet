@@ -45,6 +45,16 @@ pub spec fn Places.holds(self, id: Int) -> Bool {
   any word in 0..@top() { @id(word) == id }
 }
 
+pub spec fn Places.address_of(self, id: Int) -> Int {
+  opaque
+
+  claim if @holds(id) {
+    0 <= result < @top() and @id(result) == id and every word in 0..result { @id(word) != id }
+  }
+
+  @list.find_where(place => place.id == id) else 0
+}
+
 // The objects lie end to end, and each has an id of its own.
 pub spec fn Places.is_valid(self) -> Bool {
   opaque
@@ -98,5 +108,16 @@ pub proof fn words_of_object(places: Places, object: Int) {
 
   claim every word in object..places.end_of(object) {
     places.at(word) == Place { ..places.at(object), offset: word - object }
+  }
+}
+
+pub proof fn addresses_are_found(places: Places) {
+  require places.is_valid()
+  claim every id in 0..places.next_id {
+    if places.holds(id) { places.is_object(places.address_of(id)) }
+  }
+
+  claim every word in 0..places.top() {
+    places.holds(places.id(word)) and places.address_of(places.id(word)) == places.object_of(word)
   }
 }

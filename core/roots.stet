@@ -83,17 +83,17 @@ pub spec fn Roots.know_young(self, young_start: Int) -> Bool {
   every entry in @entries { entry.is_recent or entry.object() < young_start }
 }
 
-pub spec fn Roots.are_marked(self, marks: Marks) -> Bool {
-  every entry in @entries { marks.is_marked(entry.object()) }
+pub spec fn Roots.all_satisfy(self, test: fn(Int) -> Bool) -> Bool {
+  every entry in @entries { test(entry.object()) }
 }
+
+pub spec fn Roots.are_marked(self, marks: Marks) -> Bool { @all_satisfy(at => marks.is_marked(at)) }
 
 pub spec fn Roots.are_found(self, tracer: Tracer) -> Bool {
-  every entry in @entries { tracer.has_found(entry.object()) }
+  @all_satisfy(at => tracer.has_found(at))
 }
 
-pub spec fn Roots.are_allowed(self, graph: Graph) -> Bool {
-  every entry in @entries { graph.allows(entry.object()) }
-}
+pub spec fn Roots.are_allowed(self, graph: Graph) -> Bool { @all_satisfy(at => graph.allows(at)) }
 
 pub fn Roots.new() -> Roots { Roots {} }
 

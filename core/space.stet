@@ -7,7 +7,7 @@ import ../ideal/objects { IdSet, Link, Objects }
 import ./graph { Graph }
 import ./layout { Address, Shape, first_address }
 import ./marks { Marks, early_words_stay, old_objects_stay, source_undoes_rank }
-import ./places { Places, words_of_object }
+import ./places { Places, addresses_are_found, words_of_object }
 import ./tracer { Tracer }
 import ./weak { WeakLinks }
 import ./words { Words, only_links_changed }
@@ -226,6 +226,16 @@ pub spec fn Space.is_closed(self, marks: Marks, follows_weak: Bool) -> Bool {
 
 pub spec fn Space.has_marked(self, ids: IdSet, marks: Marks) -> Bool {
   every word in 0..@top { marks.is_marked(word) == ids.has(@id(word)) }
+}
+
+pub spec fn Space.holds_all(self, ids: IdSet) -> Bool {
+  every id in 0..@places().next_id {
+    if ids.has(id) { @places().holds(id) }
+  }
+}
+
+pub spec fn Space.holds_just(self, ids: IdSet) -> Bool {
+  every id in 0..@places().next_id { @places().holds(id) == ids.has(id) }
 }
 
 // Empties each weak link in a marked object whose target isn't marked.

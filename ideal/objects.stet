@@ -22,6 +22,11 @@ pub spec fn Objects.link_count(self, id: Int) -> Int { @at(id).links.size }
 pub spec fn Objects.number_count(self, id: Int) -> Int { @at(id).numbers.size }
 pub spec fn Objects.words(self, id: Int) -> Int { 1 + @link_count(id) + @number_count(id) }
 
+pub spec fn Objects.words_in(self, ids: IdSet) -> Int {
+  opaque
+  range_list(1, @next_id()).sum(id => if ids.has(id) { @words(id) } else { 0 })
+}
+
 pub spec fn Objects.link(self, id: Int, index: Int) -> Link {
   opaque
   if 0 <= index < @link_count(id) { @at(id).links[index] } else { Link {} }

@@ -146,3 +146,84 @@ proof fn survivors_are_intact(
   prove holds_objects(words, weak, before.objects)
   old_objects_stay(marks, before.places())
 }
+
+pub proof fn link_is_ideal(space: Space, slot: Int) {
+  spec place = space.places().at(slot)
+  spec target = space.words.low_at(slot)
+
+  require space.places().is_link(slot)
+
+  claim space.places().is_object(target) and space.id(space.places().object_of(slot)) == place.id
+  claim 0 <= place.id < space.objects.next_id()
+    and place.offset <= space.objects.link_count(place.id)
+  claim space.objects.link(place.id, place.offset - 1)
+    == Link { target: space.id(target), is_weak: space.weak.is_weak(slot) }
+}
+
+pub proof fn ideal_link_is_held(space: Space, object: Int, index: Int) {
+  spec slot = object + 1 + index
+  spec target = space.words.low_at(slot)
+
+  require space.places().is_object(object), 0 <= index < space.objects.link_count(space.id(object))
+
+  claim space.places().is_link(slot)
+    and space.places().object_of(slot) == object
+    and space.places().is_object(target)
+  claim space.objects.link(space.id(object), index)
+    == Link { target: space.id(target), is_weak: space.weak.is_weak(slot) }
+
+  words_of_object(space.places(), object)
+}
+
+// An object's size if it lies before `limit`, and otherwise 0.
+spec fn Space.words_before(self, limit: Int, id: Int) -> Int {
+  if @places().holds(id) and @places().address_of(id) < limit { @objects.words(id) } else { 0 }
+}
+
+proof fn words_add_up_to(space: Space, limit: Int) {
+  spec ids = range_list(1, space.objects.next_id())
+
+  require 1 <= limit <= space.top, space.places().object_of(limit) == limit
+  decreases limit
+
+  claim ids.sum(id => space.words_before(limit, id)) == limit - 1
+
+  addresses_are_found(space.places())
+  if limit == 1 {
+    sum_bounds(ids, id => space.words_before(limit, id), 0, 0)
+  } else {
+    last = space.places().object_of(limit - 1)
+    prove 1 <= last < limit
+      and space.places().is_object(last)
+      and 1 <= space.id(last) < space.objects.next_id()
+    prove space.objects.words(space.id(last)) == limit - last
+    words_add_up_to(space, last)
+    sum_differs_at(
+      ids,
+      space.id(last) - 1,
+      id => space.words_before(limit, id),
+      id => space.words_before(last, id),
+    )
+  }
+}
+
+pub proof fn words_add_up(space: Space, ids: IdSet) {
+  require space.holds_all(ids)
+  claim space.objects.words_in(ids) <= space.used_words()
+  claim if space.holds_just(ids) { space.objects.words_in(ids) == space.used_words() }
+
+  words_add_up_to(space, space.top)
+  born = range_list(1, space.objects.next_id())
+  sum_le(
+    born,
+    id => if ids.has(id) { space.objects.words(id) } else { 0 },
+    id => space.words_before(space.top, id),
+  )
+  if space.holds_just(ids) {
+    sum_same(
+      born,
+      id => if ids.has(id) { space.objects.words(id) } else { 0 },
+      id => space.words_before(space.top, id),
+    )
+  }
+}
