@@ -90,13 +90,18 @@ Most objects take only half their size in real memory. One takes its full size o
 The collector's own tables are on top of the size that you give. They take 1.6% of the part of the heap that has been used, and about 4% more during a full collection or a checksum. There's also 1 MB during a large checksum, about 24 bytes for each root and each waiting watch, and up to 8 bytes for each object and each link in lists of work.
 
 ## What's proved and what's tested
-Proved:
-- `allocate`, `collect` and `collect_young` never run the step that clears weak links or the one that delivers notices.
-- Notices come in the order of their watches. Each watch whose object is recorded as freed gets one notice, with its tag, and then stops waiting. A canceled watch gets none, and the others keep waiting.
-- `cancel` answers only by whether the watch is still waiting, and not by whether its object has been freed. Updating the watches after a collection loses and reorders none.
-- Splitting a number into halves and joining them loses nothing. A header holds an object's counts exactly, or else says that the object is wide. Storing the larger counts, and choosing when a number needs both halves, are only tested.
-- A lobby's comparison only passes if all the consoles that are still playing have the same checksum.
+The proofs compare the collector with an **ideal heap**, which has no size and no addresses, and never frees anything. To see what they promise, read ideal/ and the claims in lockstep.stet. They cover calls that return or fail, and don't rule out a panic or an endless loop. Indexes and arithmetic that aren't proved safe are checked at run time.
 
-Finding the live objects, moving them, the roots and the checksum are only tested, and so is the main promise, that consoles agree. Generated and long random scripts run on heaps of many sizes. Each answer is compared with a model that never frees anything, including exactly when memory runs out, and the checksums are compared after every call. The model has a plain version of the checksum, which is also compared on heaps of over a million words. Those tests run on one core. On several, test/large.stet plays a game with a million objects on three consoles, and test/game.stet checks that the benchmark's game still has the same checksums and notices.
+Proved, for every size of heap and nursery:
+- **Consoles agree.** Each call gives the ideal heap's answer and makes its change, apart from `OutOfMemory`, the statistics and the checksum. So the same calls give the same roots, numbers, weak reads and notices on every console that has enough memory. A failed call changes nothing that a script can see.
+- **A private collection can't be seen.** `collect`, `collect_young` and the collections inside `allocate` leave the ideal heap as it was. They clear no weak link, deliver no notice, and lose nothing that a script could read.
+- **A checkpoint goes by reachability.** It clears exactly the live objects' weak links to dead ones, which are those that no chain of strong links leads to from a root. Each waiting watch on a dead object gets one notice, with its tag, oldest watch first. No other watch gets one.
+- **Garbage never fills the heap.** An allocation fails exactly when the observable objects and the new one wouldn't fit together, and `collect` leaves just the observable objects.
+- **A lobby's `play`** only returns if some console is still playing, and all that are have the same checksum and equal games. Unless it's passing on your frame's own failure, it only fails if the two consoles that it names differ, or if none is left. That it runs the frame once on each console is only tested.
 
-Indexes and arithmetic that aren't proved safe are checked at run time.
+Those rest on proofs of the code as it ships: narrow and wide objects, weak bits, roots, watches, remembered links, marking and compaction, including the paths that share work among cores. A parallel loop is proved as if its passes ran in order. That several cores give the same result is Stet's guarantee, and is tested here.
+
+Only tested:
+- **The checksum's value.** The marking that it starts with is proved, but turning the marked objects, roots and watches into words isn't. So it's only tested that consoles get the same checksum, and that a difference changes it. Generated and long random scripts run on heaps of many sizes, and their checksums are compared after every call. They're also compared with a model, which is written apart from the ideal heap and has a plain version of the checksum.
+- **Several cores.** test/cores.sh compares heaps of over a million words with that model, with limits of one to eight cores. Stet only uses idle cores, so a small or busy machine tries fewer. test/large.stet plays a game with a million objects on three consoles, and test/game.stet checks that the benchmark's game still has the same checksums and notices.
+- **When the heap collects,** such as that short-lived garbage only needs young collections. The times above are measured by hand.
