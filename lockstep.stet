@@ -16,12 +16,12 @@ import ./core/roots { Roots, ticket_of }
 import ./core/series
 import ./core/space { Space, ideal_link_is_held, link_is_ideal, words_add_up }
 import ./core/tracer { Tracer }
-import ./core/watches { Watches, are_due, serial_of }
+import ./core/watches { Watches, are_due, due_notices_are_equal, serial_of }
 import ./core/words
 import ./ideal/heap { IdealHeap }
-import ./ideal/objects { IdSet }
+import ./ideal/objects { IdSet, Link }
 
-part proofs/lockstep
+part proofs/laws, proofs/lockstep
 
 pub type Root = roots.Root
 pub type Watch = watches.Watch
@@ -171,6 +171,7 @@ pub fn ScriptHeap.number_count(self, object: Root) -> Size fails Released {
 
 pub inline fn ScriptHeap.number(self, object: Root, index: Int) -> Int fails Released | NoSuchSlot {
   claim (fails Released) == (@id(object) == 0)
+  claim succeeds or fails Released or fails NoSuchSlot.number(index)
   claim succeeds == (0 <= index < @ideal().objects.number_count(@id(object)))
   claim if succeeds { result == @ideal().objects.number(@id(object), index) }
 
@@ -183,6 +184,7 @@ pub inline fn ScriptHeap.set_number(edit self, object: Root, index: Int, value: 
   spec id = (old self).id(object)
 
   claim (fails Released) == (id == 0)
+  claim succeeds or fails Released or fails NoSuchSlot.number(index)
   claim succeeds == (0 <= index < before.objects.number_count(id))
   claim @ideal() == IdealHeap { ..before, objects: before.objects.with_number(id, index, value) }
 
@@ -197,6 +199,7 @@ pub inline fn ScriptHeap.follow(edit self, object: Root, index: Int) -> Root?
   spec found = before.objects.link(id, index).target
 
   claim (fails Released) == (id == 0)
+  claim succeeds or fails Released or fails NoSuchSlot.link(index)
   claim succeeds == (0 <= index < before.objects.link_count(id))
   claim if succeeds {
     if result is some(root) {
@@ -220,6 +223,7 @@ pub inline fn ScriptHeap.set_link(edit self, object: Root, index: Int, target: R
   spec target_id = if target is some(held) { (old self).id(held) } else { 0 }
 
   claim (fails Released) == (id == 0 or target is not none and target_id == 0)
+  claim succeeds or fails Released or fails NoSuchSlot.link(index)
   claim if not fails Released(_) { succeeds == (0 <= index < before.objects.link_count(id)) }
   claim @ideal()
     == if succeeds { before.with_link(id, index, target_id, is_weak: false) } else { before }
@@ -237,6 +241,7 @@ pub inline fn ScriptHeap.set_weak_link(edit self, object: Root, index: Int, targ
   spec target_id = (old self).id(target)
 
   claim (fails Released) == (id == 0 or target_id == 0)
+  claim succeeds or fails Released or fails NoSuchSlot.link(index)
   claim succeeds == (target_id != 0 and 0 <= index < before.objects.link_count(id))
   claim @ideal()
     == if succeeds { before.with_link(id, index, target_id, is_weak: true) } else { before }
