@@ -39,12 +39,15 @@ spec fn Lobby.is_deserted(self) -> Bool {
 // Some console is still playing, and all that are have this checksum and that console's game.
 spec fn Lobby.agrees_on<Game: Owned + Equal>(self, checksum: u64) -> Bool {
   any first in 0..@consoles.size {
-    @is_playing(first) and every at, console in @consoles {
-      if @is_playing(at) {
-        console.heap.checksum() == checksum
-          and (at == first or console.game == @consoles[first].game)
-      }
-    }
+    @is_playing(first) and every at in 0..@consoles.size { @is_in_step(at, first, checksum) }
+  }
+}
+
+spec fn Lobby.is_in_step<Game: Owned + Equal>(self, at: Int, first: Int, checksum: u64) -> Bool {
+  opaque
+  if @is_playing(at) and @is_playing(first) {
+    @consoles[at].heap.checksum() == checksum
+      and (at == first or @consoles[at].game == @consoles[first].game)
   }
 }
 
@@ -91,6 +94,8 @@ fn Lobby.compare<Game: Owned + Equal>(self) -> u64 fails Desync | OutOfMemory {
   first = @consoles.find_where(console => not console.has_run_out) else fail OutOfMemory {}
   checksum = @consoles[first].heap.checksum()
   for second in first + 1..@consoles.size {
+    invariant every at in 0..second { @is_in_step(at, first, checksum) }
+
     other = @consoles[second]
     if other.has_run_out { continue }
     if other.heap.checksum() != checksum or other.game != @consoles[first].game {
