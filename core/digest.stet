@@ -14,13 +14,31 @@ inline fn absorbed(state: u64, scrambled_word: u64) -> u64 {
   (state.rotate_left(27) ^ scrambled_word) *% splitmix.increment
 }
 
+spec fn after_absorbing(state: u64, words: [u64], count: Int) -> u64 {
+  require count <= words.size
+
+  if count <= 0 {
+    state
+  } else {
+    absorbed(after_absorbing(state, words, count - 1), words[count - 1])
+  }
+}
+
 pub fn Digest.add(edit self, word: u64) { @state = absorbed(@state, scrambled(word)) }
 
 pub fn Digest.add_scrambled(edit self, words: [u64]) {
+  claim @state == after_absorbing(old @state, words, words.size)
+
   var state = @state
   for at in 0..words.size by 8 {
+    invariant state == after_absorbing(old @state, words, at)
+
     words.prefetch(at + 256)  // Another core has just written them.
-    for word in words[at..min(at + 8, words.size)] { state = absorbed(state, word) }
+    for done, word in words[at..min(at + 8, words.size)] {
+      invariant state == after_absorbing(old @state, words, at + done)
+
+      state = absorbed(state, word)
+    }
   }
 
   @state = state
