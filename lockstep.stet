@@ -16,7 +16,7 @@ import ./core/roots { Roots, ticket_of }
 import ./core/series
 import ./core/space { Space, ideal_link_is_held, link_is_ideal, words_add_up }
 import ./core/tracer { Tracer }
-import ./core/watches { Watches, are_due, due_notices_are_equal, serial_of }
+import ./core/watches { Watches, are_due, serial_of }
 import ./core/words
 import ./ideal/heap { IdealHeap }
 import ./ideal/objects { IdSet, Link }

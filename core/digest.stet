@@ -31,8 +31,6 @@ pub fn Digest.add_scrambled(edit self, words: [u64]) {
 
   var state = @state
   for at in 0..words.size by 8 {
-    invariant state == after_absorbing(old @state, words, at)
-
     words.prefetch(at + 256)  // Another core has just written them.
     for done, word in words[at..min(at + 8, words.size)] {
       invariant state == after_absorbing(old @state, words, at + done)

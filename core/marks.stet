@@ -233,7 +233,6 @@ inline fn Marks.next(self, from: Address, to: Address, is_marked: Bool) -> Addre
   var bits = (@blocks[block] ^ flip) & bits_from(first)
   while bits == 0 {
     invariant first / 64 <= block < @blocks.size
-    invariant every word in @origin + first..@origin + 64 * block { @is_marked(word) != is_marked }
     invariant every bit in 0..64 {
       is_on(bits, bit) == (64 * block + bit >= first and is_on(@blocks[block], bit) == is_marked)
     }
@@ -252,12 +251,8 @@ pub simd fn Marks.plan(edit self) {
   claim every word: Int { @is_marked(word) == (old self).is_marked(word) }
 
   var counts = List.filled(@blocks.size, u32(0)), count: u32 = 0
-  proof early_words_stay(self, @origin)
   for block, bits in @blocks {
     invariant @origin + count == @rank(@origin + 64 * block)
-    invariant every earlier in 0..block {
-      @origin + counts[earlier] == @rank(@origin + 64 * earlier)
-    }
 
     proof rank_in_block(self, block, 64)
     counts[block] = count
@@ -265,9 +260,6 @@ pub simd fn Marks.plan(edit self) {
   }
 
   @counts = counts
-  prove every word: Int { @rank(word) == (old self).rank(word) } by {
-    same_ranks(self, old self, word)
-  }
 }
 
 // Returns where a marked word or `end` goes, once `plan` has run. Words before `start` stay where
@@ -276,8 +268,6 @@ pub inline fn Marks.destination(self, address: Address) -> Address {
   claim if @is_planned() { result == @rank(address) }
 
   bit = @bit_of(address)
-  proof early_words_stay(self, min(address, @origin))
-  proof early_words_stay(self, @origin)
   earlier = @blocks[bit / 64] & ~bits_from(bit)
   proof rank_in_block(self, bit / 64, bit % 64)
   u32(Int(address) - bit + @counts[bit / 64] + earlier.count_ones())

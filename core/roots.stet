@@ -155,15 +155,9 @@ pub fn Roots.offer_to(self, edit tracer: Tracer) {
   claim tracer.follows(old tracer) and @are_found(tracer)
 
   if tracer.marks.covers_whole_heap() {
-    for at, entry in @entries {
-      invariant tracer.follows(old tracer)
-      invariant every earlier in 0..at { tracer.has_found(@entries[earlier].object()) }
-
-      tracer.reach(entry.object())
-    }
+    for entry in @entries { tracer.reach(entry.object()) }
   } else {
     for at, index in @recent {
-      invariant tracer.follows(old tracer)
       invariant every earlier in 0..at { tracer.has_found(@entries[@recent[earlier]].object()) }
 
       tracer.reach(@entries[index].object())
@@ -207,17 +201,7 @@ pub fn Roots.promote(edit self) {
   claim @entries.size == old @entries.size
   claim every index, entry in @entries { entry.object() == (old @entries)[index].object() }
 
-  for at, index in @recent {
-    invariant every other, entry in @entries {
-      before = (old @entries)[other]
-      entry == Entry {
-        ..before,
-        is_recent: before.is_recent and not any earlier in 0..at { @recent[earlier] == other },
-      }
-    }
-
-    @entries[index].is_recent = false
-  }
+  for index in @recent { @entries[index].is_recent = false }
 
   @recent.clear()
 }

@@ -277,13 +277,5 @@ fn relink_remembered(edit words: Words, remembered: [Address], marks: Marks) {
   }
 
   targets = remembered.map(slot => marks.destination(words.low[slot]))
-  prove every at, slot in remembered { targets[at] == marks.rank(words.low_at(slot)) }
-  for at, slot in remembered {
-    invariant every word: Address {
-      low = (old words).low_at(word)
-      words.low_at(word) == if remembered[..at].has(word) { marks.rank(low) } else { low }
-    }
-
-    words.low[slot] = targets[at]
-  }
+  for at, slot in remembered { words.low[slot] = targets[at] }
 }

@@ -121,7 +121,6 @@ pub inline fn mark_stretches(
       block < stretch * stretch_blocks or bits == sweep.seeds[block]
     }
 
-    invariant every later in stretch..leftovers.size { leftovers[later].is_empty() }
     invariant every earlier in 0..stretch {
       sweep.has_finished(earlier, crowd, 0, leftovers[earlier])
     }
@@ -186,10 +185,7 @@ inline fn mark_stretch(
     is_set(sweep.seeds, word) == is_set(own, word - start)
   }
 
-  if own.all(bits => bits == 0) {
-    prove every word in start..start + stretch_words { not is_set(own, word - start) }
-    return
-  }
+  if own.all(bits => bits == 0) { return }
 
   var blocks = [u64(0); stretch_blocks]
   var pending = [u32(0); stretch_words], pending_count: Size = 0
@@ -256,10 +252,6 @@ inline fn mark_stretch(
         if is_listed(far_before, far_count_before, other) { is_listed(far, far_count, other) }
       }
 
-      invariant every other: Int {
-        if is_listed(far, far_count, other) { graph.allows(other) }
-      }
-
       invariant every word in object..object + 1 + index {
         sweep.has_scanned(start, blocks, far, far_count, word)
       }
@@ -268,7 +260,6 @@ inline fn mark_stretch(
       prove graph.object_of(slot) == object and graph.target(slot) == target
       prove graph.is_followed(slot) == (follows_weak or not weak.is_weak(slot))
       if not follows_weak and weak.has(object + 1 + index) { continue }
-      prove graph.allows(target)
       near = Int(target) - start
       if not 0 <= near < stretch_words {
         marks.blocks.prefetch(target / 64)
@@ -345,10 +336,6 @@ inline fn push_bits(edit items: [u32], edit count: Size, blocks: [u64]) {
   claim every item: Int { is_listed(items, count, item) == is_set(blocks, item) }
 
   for block, bits in reverse blocks {
-    invariant every item: Int {
-      is_listed(items, count, item) == (item >= 64 * block and is_set(blocks, item))
-    }
-
     var rest = bits
     while rest != 0 {
       invariant every item: Int {
@@ -372,12 +359,7 @@ inline fn push_unmarked(edit outside: List<Address>, items: [u32], count: Size, 
     if is_listed(items, count, object) { marks.is_marked(object) or outside.has(object) }
   }
 
-  for at, target in items[..count] {
-    invariant every object in outside { is_listed(items, count, object) }
-    invariant every earlier in 0..at {
-      marks.is_marked(items[earlier]) or outside.has(items[earlier])
-    }
-
+  for target in items[..count] {
     if not has_bit(marks.blocks, target) { outside.push(target) }
   }
 }
@@ -398,10 +380,4 @@ proof fn finished_anywhere(
   }
 
   claim sweep.has_finished(stretch, whole, 0, leftover)
-
-  prove every word in stretch * stretch_words..(stretch + 1) * stretch_words {
-    is_set(whole, word) == is_set(part, word - 64 * first_block)
-  } by {
-    prove whole.get(word / 64) == part.get(word / 64 - first_block)
-  }
 }

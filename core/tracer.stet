@@ -78,12 +78,7 @@ inline fn Tracer.next(edit self, words: [u32]) -> Address? {
     (old self).is_waiting(other) == (@is_waiting(other) or result is some(taken) and taken == other)
   }
 
-  while @entered - @left < ring_size and not @pending.is_empty() {
-    invariant @left <= @entered <= @left + ring_size
-    invariant every other: Int { @is_waiting(other) == (old self).is_waiting(other) }
-
-    @start_fetching(words)
-  }
+  while @entered - @left < ring_size and not @pending.is_empty() { @start_fetching(words) }
 
   if @left == @entered { return none }
   @left += 1
@@ -192,23 +187,12 @@ inline fn Tracer.mark_object(
 
   if targets.size < @crowd_size {
     for index, target in targets {
-      invariant @follows(marked) and @keeps_marks(marked) and @has_followed(first, first + index)
-
-      prove target == @graph.target(first + index)
       if follows_weak or not weak.has(first + index) { @reach(target) }
     }
   } else {
     @open_crowd()
     edit crowd = @crowd[..]
     for index, target in targets {
-      invariant every word: Int {
-        if is_set(marked.crowd, word) {
-          is_set(crowd, word)
-        } else {
-          not is_set(crowd, word) or marked.graph.allows(word)
-        }
-      }
-
       invariant every word in first..first + index {
         if marked.graph.is_followed(word) { is_set(crowd, marked.graph.target(word)) }
       }
@@ -238,13 +222,7 @@ fn Tracer.move_pending_to_crowd(edit self) {
   claim @follows(old self) and @is_sweep_due
 
   @open_crowd()
-  for at, object in @pending {
-    invariant every word: Int {
-      is_moved = any earlier in 0..at { @pending[earlier] == word }
-      @marks.is_marked(word) == ((old @marks).is_marked(word) and not is_moved)
-        and is_set(@crowd, word) == (is_set(old @crowd, word) or is_moved)
-    }
-
+  for object in @pending {
     @marks.remove(object)
     set_bit(edit @crowd, object)
   }
@@ -269,8 +247,10 @@ inline fn Tracer.sweep(edit self, words: Words, weak: WeakLinks, follows_weak: B
   proof only_leftovers_remain(old self, self, sweep, leftovers)
   spec swept = self
   for stretch, leftover in leftovers {
-    invariant @follows(swept) and @keeps_marks(swept)
-    invariant every earlier in 0..stretch { @has_taken(leftovers[earlier]) }
+    // The sweep only neglected what it left over, which is made good a stretch at a time.
+    invariant @follows(swept)
+      and @keeps_marks(swept)
+      and every earlier in 0..stretch { @has_taken(leftovers[earlier]) }
 
     @take_leftover(leftover, words, weak, follows_weak)
   }
@@ -288,12 +268,7 @@ inline fn Tracer.take_leftover(
   proved require @is_sound() and @graph.is_of(words, weak, follows_weak) and @can_take(leftover)
   claim @follows(old self) and @keeps_marks(old self) and @has_taken(leftover)
 
-  for at, object in leftover.outside {
-    invariant @follows(old self) and @keeps_marks(old self)
-    invariant every earlier in 0..at { @has_found(leftover.outside[earlier]) }
-
-    @reach(object)
-  }
+  for object in leftover.outside { @reach(object) }
 
   if leftover.straddler is some(object) { @mark_object(object, words, weak, follows_weak) }
 }

@@ -239,14 +239,5 @@ proof fn notices_are_due(notices: [Notice], requests: Requests, alive: IdSet) {
     prove range_list(1, requests.next_serial())[serial - 1] == serial
   }
 
-  prove every serial in due { serials.has(serial) } by { prove requests.is_due(serial, alive) }
   same_members_sorted(serials, due, (a, b) => a < b)
-}
-
-pub proof fn due_notices_are_equal(a: [Notice], b: [Notice], requests: Requests, alive: IdSet) {
-  require are_due(a, requests, alive), are_due(b, requests, alive)
-  claim a == b
-
-  prove every at, notice in a { notice.watch.serial == requests.due(alive)[at] }
-  prove every at, notice in b { notice.watch.serial == requests.due(alive)[at] }
 }

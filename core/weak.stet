@@ -198,11 +198,7 @@ pub simd fn WeakLinks.relocate(edit self, marks: Marks) {
 
     block = marks.origin / 64 + at
     bits = @blocks[block]
-    prove every word in done..done + 64 {
-      (old self).is_weak(word) == is_on(bits, word - done)
-    } by {
-      prove @is_weak(word) == (old self).is_weak(word)
-    }
+    prove every word in done..done + 64 { (old self).is_weak(word) == is_on(bits, word - done) }
 
     prove every word in done..done + 64 { marks.is_marked(word) == is_on(marked, word - done) }
     if bits == 0 { continue }

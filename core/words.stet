@@ -247,25 +247,19 @@ simd fn Words.compact_by_runs(edit self, marks: Marks) {
   proved require @is_valid() and marks.is_finished(@places)
   claim @has_slid(old self, marks, marks.end)
 
-  proof nothing_has_slid(self, self, marks)
   var done = marks.start
   while marks.first_run(done, marks.end) is some((from, end)) {
-    invariant marks.start <= done <= marks.end
     invariant done == marks.start or done == marks.end or not marks.is_marked(done)
     invariant @has_slid(old self, marks, done)
     invariant every word in done..@low.size { @low[word] == (old @low)[word] }
 
-    proof run_starts_at_object(marks, @places, from)
-    spec earlier = self
+    // Objects are marked whole, so a run starts at a header.
+    prove @places.object_of(from) == from
     has_wide =
       relink(edit @low[from..end], from, from, @low[from], @high, marks, proof_only(old self))
-    prove every word in from..end { @low[word] == (old self).relinked(word, marks) }
-    proof gap_is_skipped(old self, earlier, self, marks, done, from)
     @slide(from, end, has_wide, marks, proof_only(old self))
     done = end
   }
-
-  proof gap_is_skipped(old self, self, self, marks, done, marks.end)
 }
 
 // Updates the links where they lie, and returns whether each stretch has part of a wide object.
@@ -288,11 +282,6 @@ simd fn Words.relink_stretches(edit self, marks: Marks) -> List<Bool> {
         } else {
           before.low[word]
         }
-    }
-
-    invariant every earlier in 0..stretch {
-      have_wide[earlier]
-        or before.is_narrow(earlier * stretch_words, (earlier + 1) * stretch_words, marks)
     }
 
     edit lows = low.chunk_up_to(stretch, stretch_words)
@@ -333,7 +322,6 @@ inline fn relink_stretch(
 
     invariant has_wide or before.is_narrow(edge, done, marks)
 
-    proof if from > start { run_starts_at_object(marks, before.places, from) }
     edit run = lows[from - stretch * stretch_words..to - stretch * stretch_words]
     (object, header) = if from == start {
       (marks.first_object_in(stretch), first_header)
@@ -341,7 +329,6 @@ inline fn relink_stretch(
       (from, run[0])
     }
 
-    prove object == before.places.object_of(from)
     if relink(edit run, from, object, header, high, marks, before) { has_wide = true }
     done = to
   }
@@ -396,7 +383,6 @@ inline fn relink(
     at += shape.words()
     if at >= run.size { return is_wide(all_headers) }
     header = run[at]
-    prove is_wide(all_headers | header) == (is_wide(all_headers) or is_wide(header)) by bits
     all_headers |= header
   }
 }
@@ -412,12 +398,10 @@ simd fn Words.slide_stretches(
   proved require every word, low in @low { low == before.relinked(word, marks) }
   claim @has_slid(before, marks, marks.end)
 
-  proof nothing_has_slid(before, self, marks)
   for stretch, has_wide in have_wide {
     spec edge = min(max(stretch * stretch_words, first_address), marks.end)
 
     invariant @has_slid(before, marks, edge)
-    invariant every word in edge..@low.size { @low[word] == (old @low)[word] }
 
     (start, end) = marks.bounds_of(stretch)
     var done = start
@@ -425,12 +409,9 @@ simd fn Words.slide_stretches(
       invariant start <= done <= end and @has_slid(before, marks, done)
       invariant every word in done..@low.size { @low[word] == (old @low)[word] }
 
-      proof gap_is_skipped(before, self, self, marks, done, from)
       @slide(from, to, has_wide, marks, before)
       done = to
     }
-
-    proof gap_is_skipped(before, self, self, marks, done, end)
   }
 }
 

@@ -10,9 +10,7 @@ fn stay_in_step(edit a: ScriptHeap, edit b: ScriptHeap, holder: Root, index: Int
   a.collect_young()
   a.collect()
   reads_agree = a.follow(holder, index) == b.follow(holder, index)
-  spec before = a.ideal()
   (ours, theirs) = (a.checkpoint(), b.checkpoint())
-  proof due_notices_are_equal(ours, theirs, before.requests, before.alive())
   reads_agree and ours == theirs
 }
 
@@ -42,7 +40,6 @@ fn spares_the_living(edit heap: ScriptHeap, holder: Root, target: Root) -> Bool 
     and 0 < target_id < heap.ideal().objects.next_id()
   prove heap.ideal().objects.link(holder_id, 0) == Link { target: target_id }
   prove heap.ideal().objects.link(holder_id, 1).target == target_id
-  prove heap.ideal().reaches(holder_id, false)
   prove heap.ideal().reaches(target_id, false)
   notices = heap.checkpoint()
   heap.follow(holder, 1) is not none and notices.all(notice => notice.watch != watch)
@@ -61,8 +58,6 @@ fn reports_a_dead_cycle(memory: Memory, tag: Int, collects: Bool) -> Bool {
   if collects { heap.collect() }
   prove heap.ideal().is_closed(IdSet { flags: [true] }, false)
   prove not heap.ideal().reaches(1, false)
-  prove heap.ideal().requests.is_due(1, heap.ideal().alive())
-    and heap.ideal().requests.next_serial() == 2
   notices = heap.checkpoint()
   notices.size == 1 and notices[0].tag == tag
 }

@@ -71,10 +71,6 @@ proof fn closed_words_have_all(heap: ScriptHeap, follows_weak: Bool, is_kept: fn
       .map(id => places.holds(id) and is_kept(places.address_of(id))),
   }
 
-  prove every id in 0..places.next_id {
-    kept.has(id) == (places.holds(id) and is_kept(places.address_of(id)))
-  }
-
   prove every object: Int {
     if places.is_object(object) and is_kept(object) { kept.has(places.id(object)) }
   }
@@ -87,8 +83,6 @@ proof fn closed_words_have_all(heap: ScriptHeap, follows_weak: Bool, is_kept: fn
   } by {
     if kept.has(id) { ideal_link_is_held(heap.space, places.address_of(id), index) }
   }
-
-  prove heap.ideal().is_closed(kept, follows_weak)
 }
 
 proof fn marks_are_exact(heap: ScriptHeap, marks: Marks, follows_weak: Bool) {
@@ -119,6 +113,5 @@ proof fn survivors_are_kept(space: Space, marks: Marks, kept: IdSet) {
 
   claim every id in 0..places.next_id { marks.moved(places).holds(id) == kept.has(id) } by {
     unmarked_objects_go(marks, places)
-    if places.holds(id) { prove places.id(places.address_of(id)) == id }
   }
 }

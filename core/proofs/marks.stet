@@ -8,22 +8,12 @@ pub proof fn early_words_stay(marks: Marks, word: Int) {
   if word > 0 { early_words_stay(marks, word - 1) }
 }
 
-proof fn ranks_rise(marks: Marks, a: Int, b: Int) {
-  require 0 <= a <= b
-  claim marks.rank(a) <= marks.rank(b)
-  claim if a < b and marks.is_marked(a) { marks.rank(a) < marks.rank(b) }
-
-  if a < b { ranks_rise(marks, a, b - 1) }
-}
-
 // No two marked words go to the same place, and none overtakes another.
 pub proof fn order_is_kept(marks: Marks) {
   claim every a: Int {
     every b: Int {
       if 0 <= a < b { marks.rank(a) + Int(marks.is_marked(a)) <= marks.rank(b) }
     }
-  } by {
-    if 0 <= a < b { ranks_rise(marks, a, b) }
   }
 }
 
@@ -45,13 +35,6 @@ spec fn Marks.source_before(self, limit: Int, place: Int) -> Int {
   }
 
   if limit <= 0 or @rank(limit - 1) <= place { limit - 1 } else { @source_before(limit - 1, place) }
-}
-
-proof fn same_ranks(a: Marks, b: Marks, word: Int) {
-  require a.origin == b.origin, a.blocks == b.blocks
-  claim a.rank(word) == b.rank(word)
-
-  if word > 0 { same_ranks(a, b, word - 1) }
 }
 
 spec fn ones_below(bits: u64, bit: Int) -> Int {
@@ -78,18 +61,9 @@ proof fn rank_in_block(marks: Marks, block: Int, bit: Int) {
   }
 }
 
-proof fn rank_across(marks: Marks, from: Int, to: Int, is_marked: Bool) {
-  require 0 <= from <= to, every word in from..to { marks.is_marked(word) == is_marked }
-  claim marks.rank(to) == marks.rank(from) + if is_marked { to - from } else { 0 }
-
-  if from < to { rank_across(marks, from, to - 1, is_marked) }
-}
-
 pub proof fn run_moves_whole(marks: Marks, from: Int, to: Int) {
   require 0 <= from, every word in from..to { marks.is_marked(word) }
-  claim every word in from..to + 1 { marks.rank(word) == marks.rank(from) + word - from } by {
-    rank_across(marks, from, word, true)
-  }
+  claim every word in from..to + 1 { marks.rank(word) == marks.rank(from) + word - from }
 }
 
 pub proof fn object_moves_whole(marks: Marks, places: Places, word: Int, other: Int) {
@@ -98,7 +72,6 @@ pub proof fn object_moves_whole(marks: Marks, places: Places, word: Int, other: 
   claim marks.is_marked(other) and marks.rank(other) == marks.rank(word) + other - word
   claim marks.rank(other) < marks.rank(marks.end) and marks.source(marks.rank(other)) == other
 
-  run_moves_whole(marks, places.object_of(word), places.end_of(word))
   source_undoes_rank(marks)
 }
 
@@ -136,18 +109,6 @@ pub proof fn old_objects_stay(marks: Marks, places: Places) {
     and marks.moved(places).object_of(marks.start) == marks.start
 
   source_undoes_rank(marks)
-  prove every word in 0..marks.start {
-    marks.rank(word) == word and marks.source(word) == word
-  } by {
-    early_words_stay(marks, word)
-  }
-
-  early_words_stay(marks, marks.start)
-  ranks_rise(marks, marks.start, marks.end)
-  if marks.start < marks.rank(marks.end) {
-    first = marks.source(marks.start)
-    object_moves_whole(marks, places, first, places.object_of(first))
-  }
 }
 
 pub proof fn unmarked_objects_go(marks: Marks, places: Places) {

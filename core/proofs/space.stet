@@ -101,9 +101,6 @@ proof fn old_links_are_updated(before: Space, words: Words, marks: Marks) {
   claim before.has_old_links_updated(words, marks)
 
   only_links_changed(before.words, words)
-  prove every word in 0..marks.start { marks.rank(word) == word } by {
-    early_words_stay(marks, word)
-  }
 }
 
 proof fn survivors_are_intact(
@@ -142,8 +139,6 @@ proof fn survivors_are_intact(
     }
   }
 
-  prove has_sound_links(words, weak)
-  prove holds_objects(words, weak, before.objects)
   old_objects_stay(marks, before.places())
 }
 
@@ -189,14 +184,8 @@ proof fn words_add_up_to(space: Space, limit: Int) {
   claim ids.sum(id => space.words_before(limit, id)) == limit - 1
 
   addresses_are_found(space.places())
-  if limit == 1 {
-    sum_bounds(ids, id => space.words_before(limit, id), 0, 0)
-  } else {
+  if limit > 1 {
     last = space.places().object_of(limit - 1)
-    prove 1 <= last < limit
-      and space.places().is_object(last)
-      and 1 <= space.id(last) < space.objects.next_id()
-    prove space.objects.words(space.id(last)) == limit - last
     words_add_up_to(space, last)
     sum_differs_at(
       ids,
@@ -214,11 +203,6 @@ pub proof fn words_add_up(space: Space, ids: IdSet) {
 
   words_add_up_to(space, space.top)
   born = range_list(1, space.objects.next_id())
-  sum_le(
-    born,
-    id => if ids.has(id) { space.objects.words(id) } else { 0 },
-    id => space.words_before(space.top, id),
-  )
   if space.holds_just(ids) {
     sum_same(
       born,

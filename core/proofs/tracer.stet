@@ -204,7 +204,6 @@ proof fn pending_can_join_crowd(before: Tracer, now: Tracer) {
     before.is_waiting(object) == (now.is_waiting(object) or before.is_pending(object))
   }
 
-  prove before.marks.knows_straddlers(now.graph.words.places)
   prove now.marks.knows_straddlers(now.graph.words.places)
 }
 
@@ -264,18 +263,14 @@ proof fn only_leftovers_remain(before: Tracer, now: Tracer, sweep: Sweep, leftov
     }
   } by {
     stretch = word / stretch_words
-    prove stretch < leftovers.size or is_set(sweep.seeds, word)
     prove sweep.has_finished(stretch, now.crowd, 0, leftovers[stretch])
   }
 
-  prove before.marks.knows_straddlers(graph.words.places)
   prove now.marks.knows_straddlers(graph.words.places)
   prove every word: Int {
     if now.neglects(word) and not before.neglects(word) { now.is_left_over(word, leftovers) }
   } by {
     stretch = graph.object_of(word) / stretch_words
-    prove 0 <= graph.object_of(word) <= word < graph.top()
-    prove not before.marks.is_marked(graph.object_of(word))
     prove sweep.has_finished(stretch, now.crowd, 0, leftovers[stretch])
   }
 }
@@ -307,15 +302,10 @@ proof fn marking_is_complete(tracer: Tracer, marks: Marks) {
 
   places = tracer.graph.words.places
   prove every object: Int { not tracer.is_waiting(object) }
-  prove every word: Int { tracer.has_found(word) == marks.is_marked(word) }
-  prove tracer.marks.knows_straddlers(places)
-  prove marks.knows_straddlers(places)
   prove every word in 0..marks.end {
     marks.is_marked(word) == marks.is_marked(places.object_of(word))
       and if word >= marks.start and marks.is_marked(word) and tracer.graph.is_followed(word) {
         marks.is_marked(tracer.graph.target(word))
       }
-  } by {
-    prove not tracer.neglects(word) and 0 <= places.object_of(word) <= word
   }
 }

@@ -34,37 +34,6 @@ spec fn Words.has_slid(self, before: Words, marks: Marks, limit: Int) -> Bool {
     and every word, half in @high { word < limit or half == before.high[word] }
 }
 
-proof fn nothing_has_slid(before: Words, now: Words, marks: Marks) {
-  require now.high == before.high
-  require every word in 0..marks.start { now.low_at(word) == before.relinked(word, marks) }
-  claim now.has_slid(before, marks, marks.start)
-
-  prove every word in 0..marks.start { marks.rank(word) == word } by {
-    early_words_stay(marks, word)
-  }
-}
-
-proof fn gap_is_skipped(
-  before: Words,
-  earlier: Words,
-  now: Words,
-  marks: Marks,
-  from: Int,
-  to: Int,
-) {
-  require earlier.has_slid(before, marks, from), from <= to
-  require every word in from..to { not marks.is_marked(word) }
-  require now.high == earlier.high,
-    every word in 0..from { now.low_at(word) == earlier.low_at(word) }
-  claim now.has_slid(before, marks, to)
-}
-
-proof fn run_starts_at_object(marks: Marks, places: Places, from: Int) {
-  require marks.is_finished(places), 0 < from < marks.end, marks.is_marked(from)
-  require from == marks.start or not marks.is_marked(from - 1)
-  claim places.object_of(from) == from
-}
-
 proof fn objects_are_intact(before: Words, slid: Words, now: Words, marks: Marks) {
   require before.is_valid(),
     marks.is_finished(before.places),
@@ -92,7 +61,6 @@ proof fn objects_are_intact(before: Words, slid: Words, now: Words, marks: Marks
   } by {
     source = marks.source(word)
     object_moves_whole(marks, before.places, source, before.places.object_of(source))
-    prove now.low_at(now.places.object_of(word)) == before.low_at(before.places.object_of(source))
   }
 
   prove every object: Int {
