@@ -7,7 +7,7 @@
 - **May the checksum's value change between releases?** The spec doesn't say. Here it doesn't, so old and new consoles can play together. That keeps a hash that takes one word at a time, which is over half of a checksum's time on four cores.
 
 ## Rules that must always hold
-1. Given the same calls, every console that has enough memory gets the same answers: the same weak reads, and the same notices in the same order.
+1. Given the same calls, every console that has enough memory gets the same answers, however many cores it has: the same weak reads, and the same notices in the same order.
 2. Only a checkpoint clears a weak reference or delivers a notice. Running short of memory never does.
 3. No collection loses or changes anything that a script could still read, even through a chain of weak references.
 4. A checkpoint clears every weak reference to a dead object and none to a live one, and each watch on a dead object gets exactly one notice.
