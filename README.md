@@ -101,7 +101,7 @@ Proved, for every size of heap and nursery:
 
 Those rest on proofs of the code as it ships: narrow and wide objects, weak bits, roots, watches, remembered links, marking and compaction, including the paths that share work among cores. A parallel loop is proved as if its passes ran in order. That several cores give the same result is Stet's guarantee, and is tested here. In case the ideal heap shares a mistake with the code, proofs/laws.stet also proves four short stories in a player's terms.
 
-A program that imports the package proves some of this again at its first release, which takes about 20 s on four cores.
+A program that imports the package proves some of this again at its first release, which takes 20 to 40 s on four cores.
 
 Only tested:
 - **The checksum's value.** The marking that it starts with is proved, and so is the digest's taking each word of a batch in order. Turning the marked objects, roots and watches into those words isn't. So it's only tested that consoles get the same checksum, and that a difference changes it. Generated and long random scripts run on heaps of many sizes, and their checksums are compared after every call. They're also compared with a model, which is written apart from the ideal heap and has a plain version of the checksum.
