@@ -55,3 +55,23 @@ test "temporaries that are in use during a collection don't become old" {
 
   expect heap.young_collections > 100 and heap.full_collections == 1
 }
+
+// Both would take billions of steps, and exceed a test's limit, if each collection read the table.
+test "garbage is recovered quickly after a level's objects have all been released" {
+  var heap = ScriptHeap.new(1 << 20, nursery: 0)
+  for root in List.filled_by(100_000, _ => heap.allocate()) { heap.release(root) }
+  heap.collect()
+  make_garbage(edit heap, 100_000)
+  expect heap.full_collections == 1
+}
+
+test "watched garbage is recovered quickly when no object is old" {
+  var heap = ScriptHeap.new(8)
+  for tag in 0..300_000 {
+    object = heap.allocate()
+    _ = heap.watch(object, tag)
+    heap.release(object)
+  }
+
+  expect heap.checkpoint().size == 300_000
+}
