@@ -9,8 +9,8 @@ pub module
 
 import ./core/digest { Digest }
 import ./core/graph { Graph }
-import ./core/layout { Address, Shape, first_address, nowhere }
-import ./core/marks { Marks, unmarked_objects_go }
+import ./core/layout { Shape, first_address, nowhere }
+import ./core/marks { Marks, Scope, unmarked_objects_go }
 import ./core/places { addresses_are_found }
 import ./core/roots { Roots, ticket_of }
 import ./core/series
@@ -283,8 +283,8 @@ pub fn ScriptHeap.collect_young(edit self) {
   claim @ideal() == (old self).ideal()
   claim Space.clear_weak_links never called and Watches.take_notices never called
 
-  marks = @mark_observable(@space.young_start)
-  free_unmarked(edit @space, edit @roots, edit @watches, marks)
+  marks = @mark_observable(:young)
+  free_unmarked(edit @space, edit @roots, edit @watches, marks, :young)
   @young_collections += 1
 
   // A few survivors are probably temporaries that happened to be in use, and only a full collection
@@ -301,7 +301,7 @@ pub fn ScriptHeap.collect(edit self) {
   claim @ideal() == (old self).ideal() and @space.used_words() == @ideal().needed_words()
   claim Space.clear_weak_links never called and Watches.take_notices never called
 
-  @finish_full_collection(@mark_observable(first_address), proof_only(@ideal().observable()))
+  @finish_full_collection(@mark_observable(:full), proof_only(@ideal().observable()))
   proof words_add_up(@space, @ideal().observable())
   @full_collections += 1
 }
@@ -322,8 +322,9 @@ pub fn ScriptHeap.checkpoint(edit self) -> List<Notice> {
   @watches.take_notices(alive)
 }
 
-fn ScriptHeap.tracer_from(self, start: Address, follows_weak: ProofOnly<Bool>) -> Tracer {
-  proved require start == first_address or start == @space.young_start
+fn ScriptHeap.tracer_for(self, scope: Scope, follows_weak: ProofOnly<Bool>) -> Tracer {
+  spec start = @space.start_of(scope)
+
   claim result.is_on_track() and result.graph == @graph(start, follows_weak)
   claim result.marks.start == start and @roots.are_found(result)
   claim every slot in 0..start {
@@ -331,18 +332,18 @@ fn ScriptHeap.tracer_from(self, start: Address, follows_weak: ProofOnly<Bool>) -
   }
 
   proof graph_is_valid(self, start, follows_weak)
-  var tracer = Tracer.new(start, @space.top, proof_only(@graph(start, follows_weak)))
-  @roots.offer_to(edit tracer)
+  var tracer =
+    Tracer.new(@space.start_of(scope), @space.top, proof_only(@graph(start, follows_weak)))
+  @roots.offer_to(edit tracer, scope)
   @space.offer_to(edit tracer)
   tracer
 }
 
-fn ScriptHeap.mark_observable(self, start: Address) -> Marks {
-  proved require start == first_address or start == @space.young_start
-  claim result.start == start and @is_marked_by(result, follows_weak: true)
+fn ScriptHeap.mark_observable(self, scope: Scope) -> Marks {
+  claim result.start == @space.start_of(scope) and @is_marked_by(result, follows_weak: true)
 
   marks =
-    @tracer_from(start, follows_weak: proof_only(true)).mark_observable(@space.words, @space.weak)
+    @tracer_for(scope, follows_weak: proof_only(true)).mark_observable(@space.words, @space.weak)
   proof marks_are_exact(self, marks, true)
   marks
 }
@@ -350,27 +351,33 @@ fn ScriptHeap.mark_observable(self, start: Address) -> Marks {
 fn ScriptHeap.mark_alive(self) -> Marks {
   claim result.start == first_address and @is_marked_by(result, follows_weak: false)
 
-  tracer = @tracer_from(first_address, follows_weak: proof_only(false))
+  tracer = @tracer_for(:full, follows_weak: proof_only(false))
   marks = tracer.mark_reachable(@space.words, @space.weak)
   proof marks_are_exact(self, marks, false)
   marks
 }
 
 // This and `promote` take the heap's parts, which only agree again once all three have changed.
-fn free_unmarked(edit space: Space, edit roots: Roots, edit watches: Watches, marks: Marks) {
+fn free_unmarked(
+  edit space: Space,
+  edit roots: Roots,
+  edit watches: Watches,
+  marks: Marks,
+  scope: Scope,
+) {
   spec knew_young = (old roots).know_young(marks.start) and (old watches).know_young(marks.start)
 
   proved require space.is_closed(marks, true) and roots.are_marked(marks)
   proved require roots.point_into(space.places()) and watches.point_into(space.places())
-  proved require marks.start == first_address or knew_young
+  proved require scope == :full or knew_young
   claim space.places() == marks.moved((old space).places()) and space.young_start == marks.start
   claim roots.point_into(space.places()) and watches.point_into(space.places())
   claim if knew_young {
     roots.know_young(marks.start) and watches.know_young(marks.start)
   }
 
-  roots.relocate(marks, space.words.places)
-  watches.relocate(marks, space.words.places)
+  roots.relocate(marks, scope, space.words.places)
+  watches.relocate(marks, scope, space.words.places)
   space.compact(marks)
 }
 
@@ -392,7 +399,7 @@ fn ScriptHeap.finish_full_collection(edit self, marks: Marks, kept: ProofOnly<Id
   claim @ideal() == (old self).ideal() and @space.holds_just(kept)
 
   proof survivors_are_kept(@space, marks, kept)
-  free_unmarked(edit @space, edit @roots, edit @watches, marks)
+  free_unmarked(edit @space, edit @roots, edit @watches, marks, :full)
   promote(edit @space, edit @roots, edit @watches)
   @reset_low_words()
 }
@@ -402,7 +409,7 @@ fn ScriptHeap.finish_full_collection(edit self, marks: Marks, kept: ProofOnly<Id
 pub fn ScriptHeap.checksum(self) -> u64 {
   // An object is named by where a collection would put it, which is just the total size of the
   // observable objects that were born before it. Its real address and the garbage play no part.
-  marks = @mark_observable(first_address)
+  marks = @mark_observable(:full)
   var digest = Digest.new()
   @roots.add_to(edit digest, marks)
   @watches.add_to(edit digest, marks)

@@ -9,6 +9,10 @@ import ./places { Places }
 
 part proofs/marks
 
+// Which objects a collection looks at. The marks don't tell, since those of a young collection also
+// cover the whole heap while no object is old.
+pub type Scope = young | full
+
 // The marks are for the words in `start..end`. All earlier words count as marked, `nowhere` among
 // them, so a link can be looked up without a branch on what it leads to.
 pub type Marks {

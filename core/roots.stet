@@ -5,8 +5,8 @@
 import ../ideal/holds { Hold, Holds, Ticket }
 import ./digest { Digest }
 import ./graph { Graph }
-import ./layout { Address, first_address, nowhere }
-import ./marks { Marks, old_objects_stay, source_undoes_rank }
+import ./layout { Address, nowhere }
+import ./marks { Marks, Scope, old_objects_stay, source_undoes_rank }
 import ./places { Places }
 import ./tracer { Tracer }
 
@@ -149,12 +149,12 @@ pub inline fn Roots.release(edit self, root: Root) fails Released {
   @holds = proof_only(@holds.without(ticket_of(root)))
 }
 
-pub fn Roots.offer_to(self, edit tracer: Tracer) {
+pub fn Roots.offer_to(self, edit tracer: Tracer, scope: Scope) {
   proved require tracer.is_sound() and @are_allowed(tracer.graph)
-  proved require tracer.marks.start == first_address or @know_young(tracer.marks.start)
+  proved require scope == :full or @know_young(tracer.marks.start)
   claim tracer.follows(old tracer) and @are_found(tracer)
 
-  if tracer.marks.covers_whole_heap() {
+  if scope == :full {
     for entry in @entries { tracer.reach(entry.object()) }
   } else {
     for at, index in @recent {
@@ -165,14 +165,14 @@ pub fn Roots.offer_to(self, edit tracer: Tracer) {
   }
 }
 
-pub fn Roots.relocate(edit self, marks: Marks, places: ProofOnly<Places>) {
+pub fn Roots.relocate(edit self, marks: Marks, scope: Scope, places: ProofOnly<Places>) {
   proved require marks.is_finished(places) and @point_into(places) and @are_marked(marks)
-  proved require marks.start == first_address or @know_young(marks.start)
+  proved require scope == :full or @know_young(marks.start)
   claim @point_into(marks.moved(places))
   claim if (old self).know_young(marks.start) { @know_young(marks.start) }
 
   proof old_objects_stay(marks, places)
-  if marks.covers_whole_heap() {
+  if scope == :full {
     for edit entry in @entries { entry.address = marks.destination(entry.object()) }
   } else {
     for at, index in @recent {

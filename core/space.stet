@@ -6,7 +6,7 @@
 import ../ideal/objects { IdSet, Link, Objects }
 import ./graph { Graph }
 import ./layout { Address, Shape, first_address }
-import ./marks { Marks, early_words_stay, old_objects_stay, source_undoes_rank }
+import ./marks { Marks, Scope, early_words_stay, old_objects_stay, source_undoes_rank }
 import ./places { Places, addresses_are_found, words_of_object }
 import ./tracer { Tracer }
 import ./weak { WeakLinks }
@@ -178,6 +178,10 @@ fn Space.restart_young(edit self, start: Address) {
   @young_start = start
   @remembered.clear()
   @tidy_size = smallest_tidy_size
+}
+
+pub fn Space.start_of(self, scope: Scope) -> Address {
+  if scope == :full { first_address } else { @young_start }
 }
 
 // A collection of the young objects assumes that all the old ones are observable, so it may keep

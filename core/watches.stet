@@ -5,8 +5,8 @@
 import ../ideal/objects { IdSet }
 import ../ideal/requests { Requests }
 import ./digest { Digest }
-import ./layout { Address, first_address, nowhere }
-import ./marks { Marks, old_objects_stay, source_undoes_rank, unmarked_objects_go }
+import ./layout { Address, nowhere }
+import ./marks { Marks, Scope, old_objects_stay, source_undoes_rank, unmarked_objects_go }
 import ./places { Places }
 
 // A request for one notice. The same calls give equal Watches on every console.
@@ -134,9 +134,9 @@ pub fn Watches.cancel(edit self, watch: Watch) -> Bool {
 }
 
 // Follows the objects that move, and notes those that are freed.
-pub fn Watches.relocate(edit self, marks: Marks, places: ProofOnly<Places>) {
+pub fn Watches.relocate(edit self, marks: Marks, scope: Scope, places: ProofOnly<Places>) {
   proved require marks.is_finished(places) and @point_into(places)
-  proved require marks.start == first_address or @know_young(marks.start)
+  proved require scope == :full or @know_young(marks.start)
   claim @point_into(marks.moved(places))
   claim if (old self).know_young(marks.start) { @know_young(marks.start) }
 
@@ -146,7 +146,7 @@ pub fn Watches.relocate(edit self, marks: Marks, places: ProofOnly<Places>) {
     entry == Entry { ..(old @entries)[at], target: entry.target }
   }
 
-  first = if marks.covers_whole_heap() { 0 } else { @first_recent() }
+  first = if scope == :full { 0 } else { @first_recent() }
   for edit entry in @entries[first..] { entry.target = marks.destination_if_kept(entry.target) }
 
   proof old_objects_stay(marks, places)
