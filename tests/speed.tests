@@ -14,7 +14,9 @@ type Past =
   | linked_to_young_objects
   | watched_living_objects
   | watched_garbage
+  | watched_old_garbage
   | canceled_watches
+  | canceled_some_watches
   | received_notices
 
 fn live_through(edit heap: ScriptHeap, past: Past) {
@@ -35,6 +37,12 @@ fn live_through(edit heap: ScriptHeap, past: Past) {
     }
     :watched_living_objects => for tag in 0..past_size { _ = heap.watch(heap.allocate(), tag) }
     :watched_garbage => watch_garbage(edit heap)
+    :watched_old_garbage => {
+      object = heap.allocate()
+      for tag in 0..past_size { _ = heap.watch(object, tag) }
+      heap.collect()
+      heap.release(object)
+    }
     :canceled_watches => {
       object = heap.allocate()
       for watch in List.filled_by(past_size, tag => heap.watch(object, tag)) {
@@ -42,6 +50,11 @@ fn live_through(edit heap: ScriptHeap, past: Past) {
       }
 
       heap.release(object)
+    }
+    :canceled_some_watches => {
+      watch_garbage(edit heap)
+      object = heap.allocate()
+      for tag in 0..past_size { _ = heap.cancel(heap.watch(object, tag)) }
     }
     :received_notices => {
       watch_garbage(edit heap)
@@ -60,7 +73,7 @@ fn watch_garbage(edit heap: ScriptHeap) {
 
 fn heap_after(past: Past, has_old_object: Bool) -> ScriptHeap {
   var heap = ScriptHeap.new(1 << 20)
-  if has_old_object { _ = heap.allocate() }
+  if has_old_object { _ = heap.watch(heap.allocate(), tag: 0) }
   live_through(edit heap, past)
   heap.collect()
   heap
@@ -72,6 +85,22 @@ test "a young collection's time doesn't depend on the game's past" {
   for _ in 0..collections {
     heap.release(heap.allocate())
     heap.collect_young()
+  }
+
+  expect heap.used_bytes() == used
+}
+
+// It does look at each living object and its watches, and at the whole table of roots.
+test "a full collection's time doesn't depend on canceled watches, or those on freed objects" {
+  past = each(
+    Past.watched_garbage, :watched_old_garbage, :canceled_watches, :canceled_some_watches,
+    :received_notices,
+  )
+  var heap = heap_after(past, has_old_object: each(false, true))
+  used = heap.used_bytes()
+  for _ in 0..collections {
+    heap.release(heap.allocate())
+    heap.collect()
   }
 
   expect heap.used_bytes() == used
