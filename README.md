@@ -87,7 +87,7 @@ The last three visit every live object without a break, so a large game should s
 
 Most objects take only half their size in real memory. One takes its full size once it has held a number that doesn't fit in 32 signed bits, or if it has 255 numbers or about 8 million links. Memory is taken in pages, so such objects can bring their neighbors up to full size too.
 
-The collector's own tables are on top of the size that you give. They take 1.6% of the part of the heap that has been used, and about 4% more during a full collection or a checksum. There's also 1 MB during a large checksum, about 24 bytes for each root and each waiting watch, and up to 8 bytes for each object and each link in lists of work.
+The collector's own tables are on top of the size that you give. They take 1.6% of the part of the heap that has been used, and about 4% more during a full collection or a checksum. There's also 1 MB during a large checksum, about 24 bytes for each root and 32 for each waiting watch, and up to 8 bytes for each object and each link in lists of work.
 
 ## What's proved and what's tested
 The proofs compare the collector with an **ideal heap**, which has no size and no addresses, and never frees anything. To see what they promise, read ideal/ and the claims in lockstep.stet. They cover calls that return or fail, and don't rule out a panic or an endless loop. Indexes and arithmetic that aren't proved safe are checked at run time.

@@ -19,13 +19,17 @@ pub spec fn serial_of(watch: Watch) -> Int { watch.serial }
 // Says that a watched object has died. `tag` is the number that was given with the watch.
 pub data Notice { watch: Watch, tag: Int }
 
-// `target` is `nowhere` once the object has been freed.
+// `target` is `nowhere` once the object has been freed. It means nothing in a canceled entry.
 type Entry { serial: Int, tag: Int, target: Address, is_canceled: Bool }
 
+fn Entry.has_target(self) -> Bool { @target != nowhere and not @is_canceled }
 fn Entry.notice(self) -> Notice { Notice { watch: Watch { serial: @serial }, tag: @tag } }
 
 pub type Watches {
   entries: List<Entry> = [],
+  // The positions of the entries that a collection has to look at. The others pile up until a
+  // checkpoint, and can far outnumber the objects in a small heap.
+  tracked: List<Size> = [],
   canceled: Int = 0,
   last_serial: Int = 0,
   // The last serial at the last promotion. Only a later watch can be on a young object.
@@ -38,6 +42,7 @@ pub type Watches {
   }
   claim every entry in @entries { entry.serial <= @last_serial }
   claim @canceled == @entries.count(entry => entry.is_canceled)
+  claim lists_targets(@tracked, @entries)
   // The entries that aren't canceled are exactly the ideal heap's waiting watches.
   claim @requests.all.size == @last_serial and @promoted_serial <= @last_serial
   claim every entry in @entries {
@@ -50,32 +55,46 @@ pub type Watches {
     }
   }
 
-// Each watch has the address of its own object, unless that has been freed.
+// The positions are in order, and every entry that has a target is among them.
+spec fn lists_targets(positions: [Size], entries: [Entry]) -> Bool {
+  (every at in positions { at < entries.size })
+    and (every j in 0..positions.size {
+      every i in 0..j { positions[i] < positions[j] }
+    })
+    and every at, entry in entries {
+      if entry.has_target() { positions.has(at) }
+    }
+}
+
+// Each waiting watch has the address of its own object, unless that has been freed.
 pub spec fn Watches.point_into(self, places: Places) -> Bool {
   every entry in @entries {
     id = @requests.at(entry.serial).object
-    0 < id < places.next_id
-      and if entry.target == nowhere {
-        not places.holds(id)
-      } else {
-        places.is_object(entry.target) and places.id(entry.target) == id
-      }
+    entry.is_canceled
+      or 0 < id < places.next_id
+        and if entry.target == nowhere {
+          not places.holds(id)
+        } else {
+          places.is_object(entry.target) and places.id(entry.target) == id
+        }
   }
 }
 
 // Only a recent watch is on a young object.
 pub spec fn Watches.know_young(self, young_start: Int) -> Bool {
   every entry in @entries {
-    entry.serial > @promoted_serial or entry.target < young_start
+    entry.is_canceled or entry.serial > @promoted_serial or entry.target < young_start
   }
 }
 
-// No watch has been added, and none has another target.
+// No watch has been added or restored, and none has another target.
 pub spec fn Watches.are_among(self, before: Watches) -> Bool {
   @promoted_serial == before.promoted_serial and every entry in @entries {
     @requests.at(entry.serial).object == before.requests.at(entry.serial).object
       and any earlier in before.entries {
-        earlier.serial == entry.serial and earlier.target == entry.target
+        earlier.serial == entry.serial
+          and earlier.target == entry.target
+          and (entry.is_canceled or not earlier.is_canceled)
       }
   }
 }
@@ -102,6 +121,7 @@ pub fn Watches.add(edit self, target: Address, tag: Int, places: ProofOnly<Place
 
   @requests = proof_only(@requests.with_watch(places.id(target), tag))
   @last_serial += 1
+  @tracked.push(@entries.size)
   @entries.push(Entry { serial: @last_serial, tag, target, is_canceled: false })
   Watch { serial: @last_serial }
 }
@@ -127,10 +147,24 @@ pub fn Watches.cancel(edit self, watch: Watch) -> Bool {
   // Canceled entries are removed in batches, to spread the cost of closing the gaps.
   if @canceled > @entries.size / 2 {
     @entries.retain(entry => not entry.is_canceled)
+    @tracked = positions_with_targets(@entries)
     @canceled = 0
   }
 
   true
+}
+
+fn positions_with_targets(entries: [Entry]) -> List<Size> {
+  claim lists_targets(result, entries)
+
+  var positions = List<Size>()
+  for at, entry in entries {
+    invariant lists_targets(positions, entries[..at])
+
+    if entry.has_target() { positions.push(at) }
+  }
+
+  positions
 }
 
 // Follows the objects that move, and notes those that are freed.
@@ -147,23 +181,40 @@ pub fn Watches.relocate(edit self, marks: Marks, scope: Scope, places: ProofOnly
   }
 
   first = if scope == :full { 0 } else { @first_recent() }
-  for edit entry in @entries[first..] { entry.target = marks.destination_if_kept(entry.target) }
+  for step in first..@tracked.size {
+    invariant every at, entry in @entries {
+      before = (old @entries)[at]
+      is_moved = any earlier in first..step { @tracked[earlier] == at }
+      entry == Entry { ..before, target: entry.target }
+        and entry.target
+          == if is_moved { marks.destination_if_kept(before.target) } else { before.target }
+    }
+
+    edit entry = @entries[@tracked[step]]
+    entry.target = marks.destination_if_kept(entry.target)
+  }
+
+  kept = @tracked[first..].filter(at => @entries[at].has_target())
+  @tracked.truncate(first)
+  @tracked.extend(kept)
 
   proof old_objects_stay(marks, places)
   prove every at, entry in @entries {
     target = (old @entries)[at].target
-    entry.target == if marks.is_marked(target) { marks.rank(target) } else { 0 }
+    entry.is_canceled
+      or entry.target == if marks.is_marked(target) { marks.rank(target) } else { 0 }
   }
 
   proof source_undoes_rank(marks)
   proof unmarked_objects_go(marks, places)
 }
 
+// Where the recent watches start in `tracked`.
 fn Watches.first_recent(self) -> Int {
-  @entries.partition_point(entry => entry.serial <= @promoted_serial)
+  @tracked.partition_point(at => @entries[at].serial <= @promoted_serial)
 }
 
-pub fn Watches.backlog(self) -> Int { @entries.size - @first_recent() }
+pub fn Watches.backlog(self) -> Int { @tracked.size - @first_recent() }
 
 // Notes that no object is young now.
 pub fn Watches.promote(edit self) { @promoted_serial = @last_serial }
@@ -171,7 +222,8 @@ pub fn Watches.promote(edit self) { @promoted_serial = @last_serial }
 // Removes the watches whose objects have been freed, and returns their notices, oldest watch first.
 pub fn Watches.take_notices(edit self, alive: ProofOnly<IdSet>) -> List<Notice> {
   proved require every entry in @entries {
-    (entry.target == nowhere) == not alive.has(@requests.at(entry.serial).object)
+    entry.is_canceled
+      or (entry.target == nowhere) == not alive.has(@requests.at(entry.serial).object)
   }
 
   claim are_due(result, old @requests, alive)
@@ -202,7 +254,8 @@ pub fn Watches.take_notices(edit self, alive: ProofOnly<IdSet>) -> List<Notice> 
     .map(entry => entry.notice())
   proof notices_are_due(notices, @requests, alive)
   @requests = proof_only(@requests.without_due(alive))
-  @entries.retain(entry => entry.target != nowhere and not entry.is_canceled)
+  @entries.retain(entry => entry.has_target())
+  @tracked = positions_with_targets(@entries)
   @canceled = 0
   notices
 }
