@@ -97,7 +97,7 @@ Proved, for every size of heap and nursery:
 - **A private collection can't be seen.** `collect`, `collect_young` and the collections inside `allocate` leave the ideal heap as it was. They clear no weak link, deliver no notice, and lose nothing that a script could read.
 - **A checkpoint goes by reachability.** It clears exactly the live objects' weak links to dead ones, which are those that no chain of strong links leads to from a root. Each waiting watch on a dead object gets one notice, with its tag, oldest watch first. No other watch gets one.
 - **Garbage never fills the heap.** An allocation fails exactly when the observable objects and the new one wouldn't fit together, and `collect` leaves just the observable objects.
-- **A lobby's `play`** only returns if some console is still playing, and all that are have the same checksum and equal games. Unless it's passing on your frame's own failure, it only fails if the two consoles that it names differ, or if none is left. That it runs the frame once on each console is only tested.
+- **A lobby's `play`** only returns if some console is still playing, and all that are have the same checksum and equal games. Unless it's passing on your frame's own failure, it only fails if the two consoles that it names differ, or if none is left. It's only tested that it runs the frame once on each console, that a console only leaves when it runs out of memory, and that a `Desync` names the right frame.
 
 Those rest on proofs of the code as it ships: narrow and wide objects, weak bits, roots, watches, remembered links, marking and compaction, including the paths that share work among cores. A parallel loop is proved as if its passes ran in order. That several cores give the same result is Stet's guarantee, and is tested here. In case the ideal heap shares a mistake with the code, proofs/laws.stet also proves four short stories in a player's terms.
 
@@ -106,4 +106,4 @@ A program that imports the package proves some of this again at its first releas
 Only tested:
 - **The checksum's value.** The marking that it starts with is proved, and so is the digest's taking each word of a batch in order. Turning the marked objects, roots and watches into those words isn't. So it's only tested that consoles get the same checksum, and that a difference changes it. Generated and long random scripts run on heaps of many sizes, and their checksums are compared after every call. They're also compared with a model, which is written apart from the ideal heap and has a plain version of the checksum.
 - **Several cores.** test/cores.sh compares heaps of over a million words with that model, with limits of one to eight cores. Stet only uses idle cores, so a small or busy machine tries fewer. test/large.stet plays a game with a million objects on three consoles, and test/game.stet checks that the benchmark's game still has the same checksums and notices.
-- **When the heap collects,** such as that short-lived garbage only needs young collections. The times above are measured by hand.
+- **When the heap collects,** such as that short-lived garbage only needs young collections, and that earlier roots and watches don't slow those down. The times above are measured by hand.
