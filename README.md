@@ -46,7 +46,7 @@ An object has a fixed count of links and of 64-bit numbers, and takes 8 bytes of
 | `collect_young()`, `collect()` | Collects privately now, as in a frame with time to spare. `allocate` does that by itself too. |
 | `checksum()` | Hashes all that a script could observe, for comparing consoles. |
 
-A released root or a bad index fails the same way on every console. Only `OutOfMemory` and the statistics (`used_bytes()`, `young_collections` and `full_collections`) differ between consoles, so never let a script see those. A console that runs out of memory has to leave the game. Objects that only weak links lead to take up memory until the next checkpoint, so have one often enough for your smallest console.
+A released root or a bad index fails the same way on every console. Only `OutOfMemory` and the statistics (`used_bytes()`, `young_collections` and `full_collections`) differ between consoles, so never let a script see those. A console that runs out of memory has to leave the game. Objects that only weak links lead to, and watches on dead objects, take up memory until the next checkpoint, so have one often enough for your smallest console.
 
 ## Comparing consoles
 A `Lobby` plays your game on several simulated consoles. After each frame it compares their checksums and their copies of your own state, and fails with `Desync` if any differ.
@@ -85,9 +85,11 @@ bench/main.stet gave these times on the same four cores, beside a million live o
 
 The last three visit every live object without a break, so a large game should space out its checkpoints and checksums. Short-lived garbage only needs young collections, which kept a frame of 20,000 such objects under 1 ms.
 
-Most objects take only half their size in real memory. One takes its full size once it has held a number that doesn't fit in 32 signed bits, or if it has 255 numbers or about 8 million links. Memory is taken in pages, so such objects can bring their neighbors up to full size too.
+That takes some spare room, so leave at least twenty times the size of the temporaries that are in use at once. With much less, they become old, and only full collections recover them. Beside a million live objects, with ten temporaries in use, an allocation took 5 ns with 10 KB to spare and 80 µs with 1 KB.
 
-The collector's own tables are on top of the size that you give. They take 1.6% of the part of the heap that has been used, and about 4% more during a full collection or a checksum. There's also 1 MB during a large checksum, about 24 bytes for each root and 32 for each waiting watch, and up to 8 bytes for each object and each link in lists of work.
+Most objects take only half their size in real memory. One takes its full size once it has held a number that doesn't fit in 32 signed bits, or if it has 255 numbers or about 8 million links. Memory is taken in pages, so such objects can bring their neighbors up to full size too. A copy of a heap takes its whole size at once, however little is in it, and copying 256 MB takes about 150 ms.
+
+The collector's own tables are on top of the size that you give. They take 1.6% of the part of the heap that has been used, and about 4% more during a full collection or a checksum. There's also 1 MB during a large checksum, about 24 bytes for each root and 32 for each waiting watch, and up to 8 bytes for each object and each link in lists of work. The table of roots never shrinks, and each full collection and checksum reads all of it.
 
 ## What's proved and what's tested
 The proofs compare the collector with an **ideal heap**, which has no size and no addresses, and never frees anything. To see what they promise, read ideal/ and the claims in lockstep.stet. They cover calls that return or fail, and don't rule out a panic or an endless loop. Indexes and arithmetic that aren't proved safe are checked at run time.
