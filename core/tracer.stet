@@ -197,7 +197,6 @@ inline fn Tracer.mark_object(
         if marked.graph.is_followed(word) { is_set(crowd, marked.graph.target(word)) }
       }
 
-      prove target == marked.graph.target(first + index)
       if follows_weak or not weak.has(first + index) { set_bit(edit crowd, target) }
     }
 

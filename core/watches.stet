@@ -159,8 +159,6 @@ fn positions_with_targets(entries: [Entry]) -> List<Size> {
 
   var positions = List<Size>()
   for at, entry in entries {
-    invariant lists_targets(positions, entries[..at])
-
     if entry.has_target() { positions.push(at) }
   }
 

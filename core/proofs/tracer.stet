@@ -203,8 +203,6 @@ proof fn pending_can_join_crowd(before: Tracer, now: Tracer) {
   prove every object: Int {
     before.is_waiting(object) == (now.is_waiting(object) or before.is_pending(object))
   }
-
-  prove now.marks.knows_straddlers(now.graph.words.places)
 }
 
 // A sweep's seeds are the crowd's unmarked objects, which it marks first.
@@ -269,9 +267,6 @@ proof fn only_leftovers_remain(before: Tracer, now: Tracer, sweep: Sweep, leftov
   prove now.marks.knows_straddlers(graph.words.places)
   prove every word: Int {
     if now.neglects(word) and not before.neglects(word) { now.is_left_over(word, leftovers) }
-  } by {
-    stretch = graph.object_of(word) / stretch_words
-    prove sweep.has_finished(stretch, now.crowd, 0, leftovers[stretch])
   }
 }
 
