@@ -411,9 +411,12 @@ pub fn ScriptHeap.checksum(self) -> u64 {
   // observable objects that were born before it. Its real address and the garbage play no part.
   marks = @mark_observable(:full)
   var digest = Digest.new()
-  @roots.add_to(edit digest, marks)
-  @watches.add_to(edit digest, marks)
-  series.add_objects(edit digest, @space.words, @space.weak, marks)
+  @roots.each_word(marks, word => digest.add_int(word))
+  @watches.each_word(marks, word => digest.add_int(word))
+  series.each_piece(@space.words, @space.weak, marks, :scrambled, piece => {
+    digest.add_scrambled(piece)
+  })
+
   digest.finish()
 }
 

@@ -3,7 +3,6 @@
 // The host never sees an address. If it could keep one without telling the collector, then using it
 // later would work on a console that hadn't collected yet, and go wrong on one that had.
 import ../ideal/holds { Hold, Holds, Ticket }
-import ./digest { Digest }
 import ./graph { Graph }
 import ./layout { Address, nowhere }
 import ./marks { Marks, Scope, old_objects_stay, source_undoes_rank }
@@ -206,13 +205,13 @@ pub fn Roots.promote(edit self) {
   @recent.clear()
 }
 
-// Adds the table as it would be after `relocate`.
-pub fn Roots.add_to(self, edit digest: Digest, marks: Marks) {
-  digest.add_int(@last_serial)
-  digest.add_int(@entries.size)
+// Calls `visit` with each word of the table, as it would be after `relocate`.
+pub fn Roots.each_word(self, marks: Marks, visit: fn(Int)) {
+  visit(@last_serial)
+  visit(@entries.size)
   for entry in @entries {
-    digest.add_int(max(entry.serial, 0))  // A vacant entry's serial counts as 0.
-    digest.add(marks.destination(entry.object()))
+    visit(max(entry.serial, 0))  // A vacant entry's serial counts as 0.
+    visit(marks.destination(entry.object()))
   }
 
   var vacant = List<u32>(), next = @first_vacant
@@ -221,5 +220,5 @@ pub fn Roots.add_to(self, edit digest: Digest, marks: Marks) {
     next = ~@entries[next].serial
   }
 
-  for index in reverse vacant { digest.add(index) }
+  for index in reverse vacant { visit(index) }
 }

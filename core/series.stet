@@ -3,7 +3,7 @@
 //
 // A digest can only take one word after another, and that's most of a checksum's time. So other
 // cores get the words ready for it, a stretch at a time.
-import ./digest { Digest, scrambled }
+import ./digest { scrambled }
 import ./layout { Address, Shape, is_wide, links_in, many_numbers, narrow_number, numbers_in }
 import ./marks { Marks, stretch_blocks, stretch_words }
 import ./weak { WeakLinks }
@@ -17,13 +17,22 @@ const weak_flag: u64 = 1
 
 const pieces_in_batch = 6
 
-// The marks have to cover the whole heap.
-pub fn add_objects(edit digest: Digest, words: Words, weak: WeakLinks, marks: Marks) {
+// A digest takes its words scrambled.
+pub type Form = plain | scrambled
+
+// Calls `visit` with each piece of the series, in order. The marks have to cover the whole heap.
+pub fn each_piece(
+  words: Words,
+  weak: WeakLinks,
+  marks: Marks,
+  form: Form,
+  visit: nonblocking fn([u64]),
+) {
   if not marks.is_worth_sharing() {
     var piece = Piece.new(min(marks.end, stretch_words))
     for stretch in 0..marks.stretches() {
-      piece.fill(stretch, words, weak, marks)
-      digest.add_scrambled(piece.series[..piece.size])
+      piece.fill(stretch, words, weak, marks, form)
+      visit(piece.series[..piece.size])
     }
 
     return
@@ -35,12 +44,12 @@ pub fn add_objects(edit digest: Digest, words: Words, weak: WeakLinks, marks: Ma
     marks.stretches().ceil_div(pieces_in_batch),
     (number, edit batch) => {
       batch.parallel_each(
-        (at, edit own) => own.fill(number * pieces_in_batch + at, words, weak, marks)
+        (at, edit own) => own.fill(number * pieces_in_batch + at, words, weak, marks, form)
       )
       true
     },
     (_, edit batch) => {
-      for own in batch { digest.add_scrambled(own.series[..own.size]) }
+      for own in batch { visit(own.series[..own.size]) }
     },
   )
 }
@@ -59,7 +68,14 @@ fn Piece.new(words: Size) -> Piece {
   }
 }
 
-simd fn Piece.fill(edit self, stretch: Size, words: Words, weak: WeakLinks, marks: Marks) {
+simd fn Piece.fill(
+  edit self,
+  stretch: Size,
+  words: Words,
+  weak: WeakLinks,
+  marks: Marks,
+  form: Form,
+) {
   (@size, @link_count) = (0, 0)
   if stretch >= marks.stretches() { return }
   (start, end) = marks.bounds_of(stretch)
@@ -78,6 +94,7 @@ simd fn Piece.fill(edit self, stretch: Size, words: Words, weak: WeakLinks, mark
     series[marks.destination(slot) - first] |= weak_flag
   })
 
+  if form == :plain { return }
   for at in 0..@size by row_size {
     edit words_in_row = series[at..at + row_size]
     var row = [u64(0); row_size]

@@ -4,7 +4,6 @@
 // then stays in its place in the table until a checkpoint, so nothing shows when the object went.
 import ../ideal/objects { IdSet }
 import ../ideal/requests { Requests }
-import ./digest { Digest }
 import ./layout { Address, nowhere }
 import ./marks { Marks, Scope, old_objects_stay, source_undoes_rank, unmarked_objects_go }
 import ./places { Places }
@@ -258,16 +257,16 @@ pub fn Watches.take_notices(edit self, alive: ProofOnly<IdSet>) -> List<Notice> 
   notices
 }
 
-// Adds the waiting watches as they would be after `relocate`, so an object that could have been
-// freed counts the same as one that has been.
-pub fn Watches.add_to(self, edit digest: Digest, marks: Marks) {
-  digest.add_int(@last_serial)
-  digest.add_int(@entries.size - @canceled)
+// Calls `visit` with each word of the waiting watches, as they would be after `relocate`. So an
+// object that could have been freed counts the same as one that has been.
+pub fn Watches.each_word(self, marks: Marks, visit: fn(Int)) {
+  visit(@last_serial)
+  visit(@entries.size - @canceled)
   for entry in @entries {
     if entry.is_canceled { continue }
-    digest.add_int(entry.serial)
-    digest.add_int(entry.tag)
-    digest.add(marks.destination_if_kept(entry.target))
+    visit(entry.serial)
+    visit(entry.tag)
+    visit(marks.destination_if_kept(entry.target))
   }
 }
 
