@@ -13,6 +13,7 @@ import ./core/layout { Shape, first_address, nowhere }
 import ./core/marks { Marks, Scope, unmarked_objects_go }
 import ./core/places { addresses_are_found }
 import ./core/roots { Roots, ticket_of }
+import ./core/saves
 import ./core/series
 import ./core/space { Space, ideal_link_is_held, link_is_ideal, words_add_up }
 import ./core/tracer { Tracer }
@@ -418,6 +419,25 @@ pub fn ScriptHeap.checksum(self) -> u64 {
   })
 
   digest.finish()
+}
+
+// All that decides later answers, as bytes that any console can load. Consoles that were given the
+// same calls get the same bytes.
+pub fn ScriptHeap.save(self) -> List<u8> {
+  marks = @mark_observable(:full)
+  var bytes = saves.start()
+  @roots.each_word(marks, word => bytes.put_le_i64(word))
+  @watches.each_word(marks, word => bytes.put_le_i64(word))
+
+  object_words = Int(marks.destination(marks.end)) - first_address
+  bytes.put_le_i64(object_words)
+  bytes.reserve_exact((object_words + 1) * word_bytes)  // The seal takes one word.
+  series.each_piece(@space.words, @space.weak, marks, :plain, piece => {
+    bytes.put_le64s(piece, word => word)
+  })
+
+  saves.seal(edit bytes)
+  bytes
 }
 
 // How much of the heap's size objects take up, including garbage. This differs between consoles, so

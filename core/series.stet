@@ -1,5 +1,5 @@
-// Turns the marked objects into the series of words that a checksum is taken of. That's what would
-// be in memory after a collection, with each word in 64 bits.
+// Turns the marked objects into the series of words that a checksum is taken of, and that a save
+// holds. That's what would be in memory after a collection, with each word in 64 bits.
 //
 // A digest can only take one word after another, and that's most of a checksum's time. So other
 // cores get the words ready for it, a stretch at a time.
@@ -9,7 +9,7 @@ import ./marks { Marks, stretch_blocks, stretch_words }
 import ./weak { WeakLinks }
 import ./words { Words }
 
-// Old consoles compare checksums with new ones, so these two can't change.
+// Old consoles share checksums and saves with new ones, so these two can't change.
 fn header_word(shape: Shape) -> u64 { u64(shape.links) | (u64(shape.numbers) << 32) }
 fn link_word(target: Address) -> u64 { u64(target) << 2 }
 

@@ -22,6 +22,7 @@ type Step =
   | checkpoint
   | collect
   | collect_young
+  | save
 
 // `roots` and `watches` line up with the model's.
 type Trial {
@@ -31,6 +32,7 @@ type Trial {
   model: Model = Model {},
   roots: List<Root> = [],
   watches: List<Watch> = [],
+  most_roots: Int = 0,
   has_run_out: Bool = false,
 }
 
@@ -93,7 +95,17 @@ fn Trial.apply(edit self, step: Step) {
       @heap.collect()
       expect @heap.used_bytes() == @model.observable_bytes()
     }
+    :save => @save()
   }
+
+  @most_roots = max(@most_roots, @roots.size)
+}
+
+fn Trial.save(edit self) {
+  bytes = @heap.save()
+  expect bytes == @model.save()
+  waiting = @model.watches.count(watch => watch.is_waiting)
+  expect bytes.size <= @model.observable_bytes() + 32 * waiting + 32 * @most_roots + 256
 }
 
 fn Trial.pick_link(self, root: u8, slot: u8) -> (Int, Int)? {
@@ -159,6 +171,7 @@ fn run(steps: [Step], memory: Int, nursery: Int, skips_collects: Bool) -> List<u
   }
 
   expect trial.heap.checksum() == trial.model.checksum()
+  trial.save()
   trial.read_everything()
   checksums
 }
@@ -181,7 +194,7 @@ test "consoles agree with the model, and with each other" (steps: List<Step>, me
 // stretches between checkpoints.
 fn long_script(seed: u64, size: Int) -> List<Step> {
   var rng = random.new(seed), steps = List<Step>()
-  for _ in 0..size {
+  for at in 0..size {
     (a, b, c) = (u8(rng.below(256)), u8(rng.below(256)), u8(rng.below(256)))
     step: Step = match rng.below(100) {
       0..=21 => :allocate(1 + b % 3, c % 4)
@@ -201,6 +214,7 @@ fn long_script(seed: u64, size: Int) -> List<Step> {
     }
 
     steps.push(step)
+    if at % 50 == 49 { steps.push(:save) }
     steps.push(:release_if_many(u8(rng.below(256))))
   }
 

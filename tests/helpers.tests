@@ -23,3 +23,21 @@ pub fn labels_after(edit heap: ScriptHeap, start: Root) -> List<Int> {
 pub fn make_garbage(edit heap: ScriptHeap, objects: Int) {
   for _ in 0..objects { heap.release(labeled(edit heap, -1)) }
 }
+
+// A small heap whose save has every kind of word that the format does.
+pub fn every_kind_of_word() -> ScriptHeap {
+  var heap = ScriptHeap.new(1000)
+  freed = heap.allocate(numbers: 5)
+  holder = heap.allocate(links: 3, numbers: 2)
+  (strong, weak) = (heap.allocate(), heap.allocate(numbers: 1))
+  _ = heap.duplicate(holder)
+  heap.set_link(holder, 0, strong)
+  heap.set_weak_link(holder, 1, weak)
+  heap.set_number(holder, 0, -2)
+  heap.set_number(weak, 0, 1 << 40)
+  _ = heap.watch(freed, tag: -7)
+  _ = heap.cancel(heap.watch(holder, tag: 8))
+  _ = heap.watch(weak, tag: 9)
+  for root in [strong, freed, weak] { heap.release(root) }
+  heap
+}

@@ -1,5 +1,6 @@
 // What a script should see, written from the spec. The model has no addresses and never frees
 // anything, and it calls none of the package's code.
+import crc
 import splitmix
 
 // An object is named by its place in `Model.objects`.
@@ -80,9 +81,8 @@ fn Model.found_from_roots(self, follows_weak: Bool) -> Set<Int> {
   found
 }
 
-// The plain version of the checksum. Its exact value matters, because consoles that run different
-// releases of the package compare it.
-pub fn Model.checksum(self) -> u64 {
+// The words that describe the roots and the watches, and those that describe the objects.
+fn Model.words(self) -> (List<Int>, List<Int>) {
   observable = @found_from_roots(follows_weak: true).keys().sorted()
 
   // An object that can't be observed is named 0.
@@ -95,33 +95,55 @@ pub fn Model.checksum(self) -> u64 {
   var places = List.filled(@roots.size + @released_places.size, (0, 0))
   for at, ticket in @tickets { places[ticket.place] = (ticket.serial, names[@roots[at]]) }
 
-  var series: List<Int> = [@roots_made, places.size]
-  for (serial, name) in places { series.extend([serial, name]) }
-  series.extend(@released_places)
+  var tables: List<Int> = [@roots_made, places.size]
+  for (serial, name) in places { tables.extend([serial, name]) }
+  tables.extend(@released_places)
 
-  series.extend([@watches.size, @watches.count(watch => watch.is_waiting)])
+  tables.extend([@watches.size, @watches.count(watch => watch.is_waiting)])
   for at, watch in @watches {
-    if watch.is_waiting { series.extend([at + 1, watch.tag, names[watch.object]]) }
+    if watch.is_waiting { tables.extend([at + 1, watch.tag, names[watch.object]]) }
   }
 
+  var objects = List<Int>()
   for id in observable {
     object = @objects[id]
-    series.push(object.links.size + (object.numbers.size << 32))
+    objects.push(object.links.size + (object.numbers.size << 32))
     for link in object.links {
-      series.push(match link {
+      objects.push(match link {
         :empty => 0
         :strong(target) => 4 * names[target]
         :weak(target) => 4 * names[target] + 1
       })
     }
 
-    series.extend(object.numbers)
+    objects.extend(object.numbers)
   }
 
+  (tables, objects)
+}
+
+// The plain version of the checksum. Its exact value matters, because consoles that run different
+// releases of the package compare it.
+pub fn Model.checksum(self) -> u64 {
+  (tables, objects) = @words()
   var state = splitmix.increment
-  for n in series {
+  for n in tables + objects {
     state = (state.rotate_left(27) ^ splitmix.mix(u64.wrap(n))) *% splitmix.increment
   }
 
   splitmix.mix(state)
+}
+
+// The plain version of a save.
+pub fn Model.save(self) -> List<u8> {
+  (tables, objects) = @words()
+  sealed([1] + tables + [objects.size] + objects)
+}
+
+// Puts a save's first letters before some words, and their hash after them.
+pub fn sealed(words: [Int]) -> List<u8> {
+  var bytes = copy "lockstep".bytes
+  for word in words { bytes.put_le_i64(word) }
+  bytes.put_le64(crc.crc64(0, bytes))
+  bytes
 }

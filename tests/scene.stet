@@ -83,6 +83,8 @@ pub fn compare_with_model(pattern: Pattern, keep_one_in: Int, seed: Int) {
   scene.release_roots(keep_one_in)
   checksum = scene.model.checksum()
   insist(scene.heap.checksum() == checksum, "the first checksum")
+  save = scene.model.save()
+  insist(scene.heap.save() == save, "the save")
 
   var collected = copy scene.heap
   collected.collect()

@@ -1,0 +1,26 @@
+// The format of a saved heap. Later releases have to load it, so a change needs a new version.
+//
+// It's a row of little-endian 64-bit words, most of which are those that the checksum takes:
+// - The letters "lockstep", and the version.
+// - How many roots have been made, and how many entries their table has. Each entry is a serial and
+//   an address, or two zeros if it's vacant. The vacant ones' indexes follow, in order of release.
+// - How many watches have been made, and how many are waiting. Each of those is a serial, a tag and
+//   an address, which is 0 if the object can't be observed.
+// - How many words the observable objects take, and those words, oldest object first. An object is
+//   its count of links plus 2^32 times its count of numbers, then its links, and then its numbers.
+//   A link is 4 times an address, plus 1 if it's weak, or 0 if it's empty.
+// - The CRC-64 of all the earlier bytes, which any change within one word alters.
+//
+// An address is 1 plus the words of the objects before it, so it's the same on every console.
+import crc
+
+const signature = "lockstep"
+const version = 1
+
+pub fn start() -> List<u8> {
+  var bytes = copy signature.bytes
+  bytes.put_le_i64(version)
+  bytes
+}
+
+pub fn seal(edit bytes: List<u8>) { bytes.put_le64(crc.crc64(0, bytes)) }
