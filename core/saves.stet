@@ -13,6 +13,9 @@
 //
 // An address is 1 plus the words of the objects before it, so it's the same on every console.
 import crc
+import ./saved/objects { SavedObjects }
+import ./saved/row { BadSave, Row }
+import ./saved/tables { SavedRoots, SavedWatches }
 
 const signature = "lockstep"
 const version = 1
@@ -24,3 +27,29 @@ pub fn start() -> List<u8> {
 }
 
 pub fn seal(edit bytes: List<u8>) { bytes.put_le64(crc.crc64(0, bytes)) }
+
+// A save that has passed every check. It takes no console's size to tell, so they all agree.
+pub type Save {
+  pub readonly roots: SavedRoots,
+  pub readonly watches: SavedWatches,
+  pub readonly objects: SavedObjects,
+}
+
+// The seal only catches accidents, so this trusts nothing under it. It refuses all that a heap
+// wouldn't write back, such as an object that can't be observed.
+pub fn Save.read(bytes: [u8]) -> Save fails BadSave {
+  seal_at = bytes.size - 8
+  if seal_at < 0 or bytes.load_le64(seal_at) != crc.crc64(0, bytes[..seal_at]) { fail BadSave {} }
+  var row = Row.of(bytes[..seal_at].strip_prefix(signature) else fail BadSave {})
+  if row.next() != version { fail BadSave {} }
+
+  roots = SavedRoots.read(edit row)
+  watches = SavedWatches.read(edit row)
+  objects = SavedObjects.read(edit row)
+  is_sound = row.size() == 0
+    and roots.entries.all(root => objects.has(root.object))
+    and watches.waiting.all(watch => objects.has(watch.target))
+    and objects.are_observable(roots.entries)
+  if not is_sound { fail BadSave {} }
+  Save { roots, watches, objects }
+}
