@@ -13,7 +13,8 @@ import ./core/layout { Shape, first_address, nowhere }
 import ./core/marks { Marks, Scope, unmarked_objects_go }
 import ./core/places { addresses_are_found }
 import ./core/roots { Roots, ticket_of }
-import ./core/saves
+import ./core/saved/row
+import ./core/saves { Save }
 import ./core/series
 import ./core/space { Space, ideal_link_is_held, link_is_ideal, words_add_up }
 import ./core/tracer { Tracer }
@@ -29,6 +30,7 @@ pub type Watch = watches.Watch
 pub type Notice = watches.Notice
 pub type Released = roots.Released
 pub type NoSuchSlot = words.NoSuchSlot
+pub type BadSave = row.BadSave
 
 // An object takes one word, and one more for each link and each number.
 pub const word_bytes = 8
@@ -36,8 +38,8 @@ pub const word_bytes = 8
 // A heap's size in bytes. The limit, just under 32 GiB, comes from addresses having 32 bits.
 pub type Memory = Int where 0 <= it <= ((1 << 32) - 2) * word_bytes
 
-// The new object doesn't fit beside those that a script could still observe. This is the only
-// answer that depends on the console.
+// The new object doesn't fit beside those that a script could still observe, or a save's objects
+// don't fit. This is the only answer that depends on the console.
 pub data OutOfMemory {}
 
 OutOfMemory is Shown {
@@ -438,6 +440,24 @@ pub fn ScriptHeap.save(self) -> List<u8> {
 
   saves.seal(edit bytes)
   bytes
+}
+
+// Makes a heap that answers as the saved one would, with this console's own sizes. The bytes may
+// come from anyone. A bad save is refused as such, even by a console that it wouldn't fit.
+pub fn ScriptHeap.load(bytes: [u8], memory: Memory, nursery: Memory = default_nursery) -> ScriptHeap
+    fails BadSave | OutOfMemory {
+  save = Save.read(bytes)
+  if save.objects.size() > memory / word_bytes { fail OutOfMemory {} }
+
+  var heap = ScriptHeap {
+    space: Space.load(save.objects, memory / word_bytes),
+    roots: Roots.load(save.roots),
+    watches: Watches.load(save.watches),
+    nursery_words: nursery / word_bytes,
+  }
+
+  heap.reset_low_words()
+  heap
 }
 
 // How much of the heap's size objects take up, including garbage. This differs between consoles, so

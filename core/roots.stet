@@ -7,6 +7,7 @@ import ./graph { Graph }
 import ./layout { Address, nowhere }
 import ./marks { Marks, Scope, old_objects_stay, source_undoes_rank }
 import ./places { Places }
+import ./saved/tables { SavedRoots }
 import ./tracer { Tracer }
 
 // Keeps one object alive until it's released. The same calls give equal Roots on every console.
@@ -95,6 +96,19 @@ pub spec fn Roots.are_found(self, tracer: Tracer) -> Bool {
 pub spec fn Roots.are_allowed(self, graph: Graph) -> Bool { @all_satisfy(at => graph.allows(at)) }
 
 pub fn Roots.new() -> Roots { Roots {} }
+
+// None of the entries is recent, so their objects have to be old.
+pub fn Roots.load(saved: SavedRoots) -> Roots {
+  var entries =
+    saved.entries.map(root => Entry { serial: root.serial, address: root.object, is_recent: false })
+  var first_vacant = entries.size
+  for index in saved.vacant {
+    entries[index].serial = ~first_vacant
+    first_vacant = index
+  }
+
+  Roots { entries, first_vacant, last_serial: saved.made }
+}
 
 pub inline fn Roots.add(edit self, address: Address, places: ProofOnly<Places>) -> Root {
   proved require places.is_object(address) and places.id(address) > 0

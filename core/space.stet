@@ -8,6 +8,7 @@ import ./graph { Graph }
 import ./layout { Address, Shape, first_address }
 import ./marks { Marks, Scope, early_words_stay, old_objects_stay, source_undoes_rank }
 import ./places { Places, addresses_are_found, words_of_object }
+import ./saved/objects as saved_objects { SavedObjects }
 import ./tracer { Tracer }
 import ./weak { WeakLinks }
 import ./words { Words, only_links_changed }
@@ -83,6 +84,44 @@ pub fn Space.new(capacity: Size) -> Space {
   claim result.words.low.size == first_address + capacity
 
   Space { words: Words.new(first_address + capacity), weak: WeakLinks.new() }
+}
+
+// Puts each object at the address that it has in the save, and makes them all old.
+pub fn Space.load(saved: SavedObjects, capacity: Size) -> Space {
+  require saved.size() <= capacity
+
+  var space = Space.new(capacity)
+  space.prepare(saved.size())
+  while space.top < saved.top { space.load_object(saved) }
+
+  // A link may lead to a later object, so links wait until all the objects are there.
+  var object = first_address
+  while object < saved.top {
+    space.load_links(saved, object)
+    object = u32(object + saved.shape(object).words())
+  }
+
+  space.promote()
+  space
+}
+
+inline fn Space.load_object(edit self, saved: SavedObjects) {
+  shape = saved.shape(@top)
+  object = @allocate(shape)
+  for index in 0..Int(shape.numbers) {
+    @set_number(object, index, saved.word(Int(object) + 1 + shape.links + index)) catch _ {
+      panic("the object was made with this many numbers")
+    }
+  }
+}
+
+inline fn Space.load_links(edit self, saved: SavedObjects, object: Address) {
+  for index in 0..Int(saved.shape(object).links) {
+    slot = Int(object) + 1 + index
+    @set_link(object, index, saved.target(slot), saved.is_weak(slot)) catch _ {
+      panic("the object was made with this many links")
+    }
+  }
 }
 
 pub fn Space.used_words(self) -> Int { Int(@top) - first_address }

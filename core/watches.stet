@@ -7,6 +7,7 @@ import ../ideal/requests { Requests }
 import ./layout { Address, nowhere }
 import ./marks { Marks, Scope, old_objects_stay, source_undoes_rank, unmarked_objects_go }
 import ./places { Places }
+import ./saved/tables { SavedWatches }
 
 // A request for one notice. The same calls give equal Watches on every console.
 pub type Watch { serial: Int }
@@ -110,6 +111,16 @@ pub spec fn Watches.is_waiting(self, watch: Watch) -> Bool {
 }
 
 pub fn Watches.new() -> Watches { Watches {} }
+
+// None of the watches is recent, so their objects have to be old.
+pub fn Watches.load(saved: SavedWatches) -> Watches {
+  entries = saved.waiting.map(watch => {
+    Entry { serial: watch.serial, tag: watch.tag, target: watch.target, is_canceled: false }
+  })
+
+  tracked = positions_with_targets(entries)
+  Watches { entries, tracked, last_serial: saved.made, promoted_serial: saved.made }
+}
 
 pub fn Watches.add(edit self, target: Address, tag: Int, places: ProofOnly<Places>) -> Watch {
   claim result.serial > old @last_serial

@@ -28,6 +28,8 @@ type Step =
 type Trial {
   heap: ScriptHeap,
   memory: Int,
+  // If there's one, each save is loaded with this nursery, and the script goes on in the new heap.
+  reload_nursery: Int?,
   skips_collects: Bool,
   model: Model = Model {},
   roots: List<Root> = [],
@@ -106,6 +108,16 @@ fn Trial.save(edit self) {
   expect bytes == @model.save()
   waiting = @model.watches.count(watch => watch.is_waiting)
   expect bytes.size <= @model.observable_bytes() + 32 * waiting + 32 * @most_roots + 256
+
+  nursery = @reload_nursery else return
+  needed = @model.observable_bytes()
+  if needed > 0 {
+    expect ScriptHeap.load(bytes, needed - 1) fails OutOfMemory {}
+  }
+
+  expect ScriptHeap.load(bytes, needed).save() == bytes
+  @heap = ScriptHeap.load(bytes, @memory, nursery)
+  expect @heap.young_collections == 0 and @heap.full_collections == 0
 }
 
 fn Trial.pick_link(self, root: u8, slot: u8) -> (Int, Int)? {
@@ -162,8 +174,21 @@ fn Trial.read_everything(edit self) {
 
 // Returns the checksum after each step, for as long as the console had enough memory. It's still
 // compared with the model after that.
-fn run(steps: [Step], memory: Int, nursery: Int, skips_collects: Bool) -> List<u64> {
-  var trial = Trial { heap: ScriptHeap.new(memory, nursery), memory, skips_collects }
+fn run(
+  steps: [Step],
+  memory: Int,
+  nursery: Int,
+  skips_collects: Bool,
+  reloads: Bool = false,
+) -> List<u64> {
+  reload_nursery = if reloads { some(nursery) } else { none }
+  var trial = Trial {
+    heap: ScriptHeap.new(memory, nursery),
+    memory,
+    reload_nursery,
+    skips_collects,
+  }
+
   var checksums = List<u64>()
   for step in steps {
     trial.apply(step)
@@ -180,8 +205,10 @@ fn expect_agreement(steps: [Step], memories: [Int]) {
   never_collects = run(steps, 1 << 18, 1 << 18, skips_collects: true)
   for memory in memories {
     for nursery in [0, 200, 1600, 1 << 18] {
-      checksums = run(steps, memory, nursery, skips_collects: memory % 16 == 0)
-      expect never_collects.starts_with(checksums)
+      for reloads in [false, true] {
+        checksums = run(steps, memory, nursery, skips_collects: memory % 16 == 0, reloads)
+        expect never_collects.starts_with(checksums)
+      }
     }
   }
 }

@@ -18,6 +18,11 @@ test "a save has the first version's bytes" {
   expect codec.hex(every_kind_of_word().save()) == version_1.join("").replace(" ", "")
 }
 
+test "a save of the first version loads" {
+  bytes = try codec.from_hex(version_1.join("").replace(" ", ""))
+  expect ScriptHeap.load(bytes, 72).checksum() == every_kind_of_word().checksum()
+}
+
 test "saving isn't a checkpoint, and changes nothing that a script can see" {
   var heap = every_kind_of_word(), unsaved = every_kind_of_word()
   _ = heap.save()

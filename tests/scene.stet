@@ -85,6 +85,8 @@ pub fn compare_with_model(pattern: Pattern, keep_one_in: Int, seed: Int) {
   insist(scene.heap.checksum() == checksum, "the first checksum")
   save = scene.model.save()
   insist(scene.heap.save() == save, "the save")
+  var loaded = ScriptHeap.load(save, scene.model.observable_bytes())
+  insist(loaded.save() == save, "a loaded heap's save")
 
   var collected = copy scene.heap
   collected.collect()
@@ -95,4 +97,6 @@ pub fn compare_with_model(pattern: Pattern, keep_one_in: Int, seed: Int) {
   insist(scene.heap.checkpoint().map(notice => notice.tag) == tags, "the notices")
   insist(scene.heap.used_bytes() == scene.model.observable_bytes(), "what a checkpoint keeps")
   insist(scene.heap.checksum() == scene.model.checksum(), "the checksum after a checkpoint")
+  insist(loaded.checkpoint().map(notice => notice.tag) == tags, "a loaded heap's notices")
+  insist(loaded.checksum() == scene.heap.checksum(), "a loaded heap's checksum")
 }
