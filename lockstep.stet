@@ -460,6 +460,12 @@ pub fn ScriptHeap.load(bytes: [u8], memory: Memory, nursery: Memory = default_nu
   heap
 }
 
+// Undoes `Root.to_numbers`. Made-up numbers give none, a root that's held or a released one.
+pub fn ScriptHeap.root_from(self, numbers: (Int, Int)) -> Root? { @roots.root_from(numbers) }
+
+// Undoes `Watch.to_number`. It gives none if this heap hasn't made such a watch.
+pub fn ScriptHeap.watch_from(self, number: Int) -> Watch? { @watches.watch_from(number) }
+
 // How much of the heap's size objects take up, including garbage. This differs between consoles, so
 // a script must never see it.
 pub fn ScriptHeap.used_bytes(self) -> Int { @space.used_words() * word_bytes }

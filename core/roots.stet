@@ -11,13 +11,17 @@ import ./saved/tables { SavedRoots }
 import ./tracer { Tracer }
 
 // Keeps one object alive until it's released. The same calls give equal Roots on every console.
-// Nothing ties a Root to one heap, so use it only with the heap that it came from, or a copy.
+// Nothing ties a Root to one heap, so use it only with the heap that it came from, a copy of that,
+// or one that was loaded from its save.
 pub type Root { index: Int, serial: Int }
   claim @serial > 0
 
 Root is Equal
 
 pub spec fn ticket_of(root: Root) -> Ticket { Ticket { place: root.index, serial: root.serial } }
+
+// `ScriptHeap.root_from` turns these back into the Root.
+pub fn Root.to_numbers(self) -> (Int, Int) { (@index, @serial) }
 
 // The Root was used after its release.
 pub data Released {}
@@ -144,6 +148,12 @@ fn Roots.prepare_entry(edit self, index: Int) {
   } else {
     @entries[index].is_recent = true
   }
+}
+
+// A serial that isn't positive could match a vacant entry, and one that's too high a later root.
+pub fn Roots.root_from(self, numbers: (Int, Int)) -> Root? {
+  (index, serial) = numbers
+  if 0 < serial <= @last_serial { Root { index, serial } } else { none }
 }
 
 pub inline fn Roots.address_of(self, root: Root) -> Address fails Released {

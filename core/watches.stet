@@ -16,6 +16,9 @@ Watch is Equal
 
 pub spec fn serial_of(watch: Watch) -> Int { watch.serial }
 
+// `ScriptHeap.watch_from` turns this back into the Watch.
+pub fn Watch.to_number(self) -> Int { @serial }
+
 // Says that a watched object has died. `tag` is the number that was given with the watch.
 pub data Notice { watch: Watch, tag: Int }
 
@@ -134,6 +137,10 @@ pub fn Watches.add(edit self, target: Address, tag: Int, places: ProofOnly<Place
   @tracked.push(@entries.size)
   @entries.push(Entry { serial: @last_serial, tag, target, is_canceled: false })
   Watch { serial: @last_serial }
+}
+
+pub fn Watches.watch_from(self, number: Int) -> Watch? {
+  if 0 < number <= @last_serial { Watch { serial: number } } else { none }
 }
 
 // Returns whether the watch was still waiting. That mustn't depend on whether its object has been

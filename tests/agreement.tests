@@ -118,6 +118,8 @@ fn Trial.save(edit self) {
   expect ScriptHeap.load(bytes, needed).save() == bytes
   @heap = ScriptHeap.load(bytes, @memory, nursery)
   expect @heap.young_collections == 0 and @heap.full_collections == 0
+  for root in @roots { expect @heap.root_from(root.to_numbers()) == root }
+  for watch in @watches { expect @heap.watch_from(watch.to_number()) == watch }
 }
 
 fn Trial.pick_link(self, root: u8, slot: u8) -> (Int, Int)? {

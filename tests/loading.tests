@@ -26,7 +26,9 @@ test "an object that only a weak link leads to is saved, and needs room" {
   expect ScriptHeap.load(heap.save(), 31) fails OutOfMemory {}
   loaded = ScriptHeap.load(heap.save(), 32)
   expect loaded.checksum() == heap.checksum()
-  expect_ship_to_die(loaded, radar, watch)
+  sent_radar = try loaded.root_from(radar.to_numbers())
+  sent_watch = try loaded.watch_from(watch.to_number())
+  expect_ship_to_die(loaded, sent_radar, sent_watch)
   expect_ship_to_die(heap, radar, watch)
 }
 
@@ -128,6 +130,16 @@ fn try_forgery(bytes: [u8]) -> Bool {
   if used > 0 { expect ScriptHeap.load(bytes, used - 1) fails OutOfMemory {} }
   heap.collect()
   expect heap.used_bytes() == used and heap.checksum() == checksum
+
+  for index in 0..5 {
+    for serial in 1..8 {
+      root = heap.root_from((index, serial)) else continue
+      links = heap.link_count(root) catch Released(_) { continue }
+      for link in 0..links {
+        if heap.follow(root, link) is some(target) { _ = heap.number_count(target) }
+      }
+    }
+  }
 
   roots = List.filled_by(8, _ => heap.allocate())
   for at, root in roots {
