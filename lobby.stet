@@ -3,7 +3,7 @@
 
 pub module
 
-import ./lockstep { OutOfMemory, ScriptHeap }
+import ./lockstep { BadSave, Memory, OutOfMemory, ScriptHeap, default_nursery }
 
 // `game` is whatever the host keeps outside the heap, such as its roots and its score.
 pub data SimulatedConsole<Game: Owned> { heap: ScriptHeap, game: Game, has_run_out: Bool = false }
@@ -84,6 +84,20 @@ pub fn Lobby.play<Game: Owned + Equal, E>(
 
   @frames += 1
   @compare()
+}
+
+// Adds a console that starts from the save and the game of the first one that's still playing, and
+// returns its number. It fails with OutOfMemory if that save doesn't fit, or nobody is playing.
+// The save is only bad if its heap has made over 2^62 roots or watches, which takes a forgery.
+pub fn Lobby.join<Game: Owned + Copy>(
+  edit self,
+  memory: Memory,
+  nursery: Memory = default_nursery,
+) -> Int fails BadSave | OutOfMemory {
+  host = @consoles.first_where(console => not console.has_run_out) else fail OutOfMemory {}
+  heap = ScriptHeap.load(host.heap.save(), memory, nursery)
+  @consoles.push(SimulatedConsole { heap, game: host.game })
+  @consoles.size - 1
 }
 
 fn Lobby.compare<Game: Owned + Equal>(self) -> u64 fails Desync | OutOfMemory {

@@ -1,3 +1,4 @@
+import crc
 import ./lockstep { NoSuchSlot }
 
 fn lobby_of(memories: [Int]) -> Lobby<Int> {
@@ -55,4 +56,67 @@ test "a script's own failure is passed on" {
   }) fails NoSuchSlot.number(0)
 
   expect lobby.consoles.all(console => not console.has_run_out)
+}
+
+fn counts(lobby: Lobby<Int>) -> List<Int?> {
+  lobby.consoles.map(console => if console.has_run_out { none } else { some(console.game) })
+}
+
+test "a player whose console ran out of memory joins as a new one" {
+  var lobby = lobby_of([16, 1000])
+  for _ in 0..3 { grow(edit lobby) }
+  expect lobby.join(16) fails OutOfMemory {}
+  expect counts(lobby) == [none, 3]
+
+  expect lobby.join(32) == 2
+  expect counts(lobby) == [none, 3, 3]
+  grow(edit lobby)
+  expect counts(lobby) == [none, 4, 4]
+  grow(edit lobby)
+  expect counts(lobby) == [none, 5, none]
+}
+
+test "a small console joins a long game, and keeps up" {
+  var lobby = lobby_of([100, 1 << 20])
+  for frame in 0..2000 {
+    if frame == 1000 { expect lobby.join(40) == 2 }
+    _ = lobby.play((edit heap, edit count) => {
+      count += 1
+      heap.release(heap.allocate(numbers: 4))
+    })
+  }
+
+  expect counts(lobby) == [2000, 2000, 2000]
+}
+
+test "nobody can join once all the consoles have left" {
+  var lobby = lobby_of([0])
+  expect grow(edit lobby) fails OutOfMemory {}
+  expect lobby.join(1000) fails OutOfMemory {}
+  expect lobby.consoles.size == 1
+}
+
+test "a console joins from the first one that's playing, with its own nursery" {
+  var lobby = lobby_of([0, 1000, 2000])
+  grow(edit lobby)
+  lobby.consoles[2].game = 9
+  expect lobby.join(1 << 20, nursery: 80) == 3 and lobby.join(1 << 20) == 4
+  expect counts(lobby) == [none, 1, 9, 1, 1]
+
+  lobby.consoles[2].game = 1
+  _ = lobby.play((edit heap, edit _) => churn(edit heap))
+  expect lobby.consoles[3].heap.young_collections > 0
+  expect lobby.consoles[4].heap.young_collections == 0
+}
+
+test "a forged count of roots can't crash a later join" {
+  var bytes = ScriptHeap.new(0).save()
+  bytes.truncate(bytes.size - 8)
+  bytes.store_le64(16, 1 << 62)
+  bytes.put_le64(crc.crc64(0, bytes))
+
+  var lobby = Lobby.new([ScriptHeap.load(bytes, 1000)], 0)
+  grow(edit lobby)
+  expect lobby.join(1000) fails BadSave {}
+  expect counts(lobby) == [1]
 }
