@@ -76,6 +76,15 @@ fn play_frame(edit heap: ScriptHeap, load: Load, recent: Root, objects: Int, edi
 
 fn ms(time: Duration) -> Text { "{(time.float_seconds() * 1000.0).to_fixed(2)} ms" }
 
+fn time_save(heap: ScriptHeap, memory: Int) {
+  start = Clock.monotonic()
+  bytes = heap.save()
+  saved = Clock.monotonic()
+  loaded = ScriptHeap.load(bytes, memory)
+  Console.print("  load         {ms(Clock.monotonic() - saved)}, {loaded.used_bytes()} bytes")
+  Console.print("  save         {ms(saved - start)}, {bytes.size} bytes")
+}
+
 fn run_console(size: Size, spare_percent: Int) -> u64 {
   memory = size * entity_bytes * (100 + spare_percent) / 100
   Console.print(
@@ -110,6 +119,7 @@ fn run_console(size: Size, spare_percent: Int) -> u64 {
   Console.print("  checkpoint   {ms(Clock.monotonic() - collected)}, with {notices.size} notices")
   Console.print("  collect      {ms(collected - summed)}")
   Console.print("  checksum     {ms(summed - start)}, {checksum.hex(16)}")
+  time_save(heap, memory)
   checksum
 }
 
@@ -125,6 +135,7 @@ fn time_tangle(size: Size) {
   start = Clock.monotonic()
   heap.collect()
   Console.print("A random graph of {size} objects is collected in {ms(Clock.monotonic() - start)}")
+  time_save(heap, size * 32)
 }
 
 fn main() -> u8 {

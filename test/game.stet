@@ -1,5 +1,6 @@
-// Plays the benchmark's whole game on a tight and a roomy console. The outcome is written out,
-// because a change to it would part old consoles from new ones.
+// Plays the benchmark's whole game on a tight and a roomy console, and then moves from one to the
+// other by a save. The outcome is written out, because a change to it would part old consoles from
+// new ones.
 import ../bench/game/game { Game, Outcome, Scale }
 
 const expected = Outcome {
@@ -9,18 +10,29 @@ const expected = Outcome {
   hits: 70138449,
 }
 
-fn main() {
-  for memory in [60_000_000, 256_000_000] {
-    var game = Game.new(memory, Scale {})
-    for frame in 1..=3600 {
-      game.make_temporaries()
-      game.visit_rivals()
-      game.replace_units()
-      game.checksum_if_due(frame)
-      game.checkpoint_if_due(frame)
-    }
+const tight = 60_000_000
+const roomy = 256_000_000
 
-    if game.outcome != expected { panic("the game had a different outcome") }
-    Console.print("{memory} bytes: the same outcome, after {game.collections()}")
+// This is halfway between two checkpoints.
+const moving_frame = 1500
+
+fn play(memory: Int, moves_to: Int?) {
+  var game = Game.new(memory, Scale {})
+  for frame in 1..=3600 {
+    game.make_temporaries()
+    game.visit_rivals()
+    game.replace_units()
+    game.checksum_if_due(frame)
+    game.checkpoint_if_due(frame)
+    if frame == moving_frame and moves_to is some(other) { game.move_to(other) }
   }
+
+  if game.outcome != expected { panic("the game had a different outcome") }
+  Console.print("{moves_to else memory} bytes: the same outcome, after {game.collections()}")
+}
+
+fn main() {
+  play(tight, moves_to: none)
+  play(roomy, moves_to: none)
+  play(roomy, moves_to: tight)
 }

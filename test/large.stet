@@ -1,5 +1,6 @@
-// Plays a game with a million live objects on a tight, a middling and a roomy console. They have to
-// stay in step, and to get the weak reads and the notices that the game works out for itself.
+// Plays a game with a million live objects on a tight, a middling and a roomy console, and on one
+// that joins late. They have to stay in step, and to get the weak reads and the notices that the
+// game works out for itself.
 import lockstep { Root, ScriptHeap }
 import random
 import ../lobby { Lobby }
@@ -66,6 +67,7 @@ fn main() {
 
   var lobby = Lobby.new(heaps, games[0])
   for frame in 1..=8 {
+    if frame == 3 { _ = lobby.join(36_000_000) }
     _ = lobby.play((edit heap, edit game) => play_frame(edit heap, edit game, frame))
   }
 

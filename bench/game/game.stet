@@ -118,6 +118,13 @@ pub fn Game.checkpoint_if_due(edit self, frame: Int) {
   }
 }
 
+// Goes on in a heap of another size, as a player who joins would.
+pub fn Game.move_to(edit self, memory: Int) {
+  @heap = ScriptHeap.load(@heap.save(), memory)
+  @world = @heap.root_from(@world.to_numbers()) else panic("the save has this root")
+  @effects = @heap.root_from(@effects.to_numbers()) else panic("the save has this root")
+}
+
 pub fn Game.collections(self) -> Text {
   "{@heap.young_collections} young and {@heap.full_collections} full collections"
 }
