@@ -25,6 +25,7 @@ pub inline fn has_bit(blocks: [u64], bit: Size) -> Bool {
 }
 
 pub inline fn set_bit(edit blocks: [u64], bit: Size) {
+  require bit / 64 < blocks.size
   claim every other: Int {
     is_set(blocks, other) == (other == bit or is_set(old blocks, other))
   }
@@ -33,6 +34,7 @@ pub inline fn set_bit(edit blocks: [u64], bit: Size) {
 }
 
 pub inline fn clear_bit(edit blocks: [u64], bit: Size) {
+  require bit / 64 < blocks.size
   claim every other: Int {
     is_set(blocks, other) == (other != bit and is_set(old blocks, other))
   }

@@ -34,10 +34,16 @@ pub type Save {
   pub readonly watches: SavedWatches,
   pub readonly objects: SavedObjects,
 }
+  claim every root in @roots.entries { @objects.is_object(root.object) }
+  claim every watch in @watches.waiting { @objects.is_object(watch.target) }
+  claim @objects.are_linked_up_to(@objects.top) and @objects.has_no_garbage(@roots.entries)
 
 // The seal only catches accidents, so this trusts nothing under it. It refuses all that a heap
 // wouldn't write back, such as an object that can't be observed.
 pub fn Save.read(bytes: [u8]) -> Save fails BadSave {
+  claim never panics
+  claim terminates
+
   seal_at = bytes.size - 8
   if seal_at < 0 or bytes.load_le64(seal_at) != crc.crc64(0, bytes[..seal_at]) { fail BadSave {} }
   var row = Row.of(bytes[..seal_at].strip_prefix(signature) else fail BadSave {})

@@ -117,8 +117,8 @@ inline fn Space.load_object(edit self, saved: SavedObjects) {
 
 inline fn Space.load_links(edit self, saved: SavedObjects, object: Address) {
   for index in 0..Int(saved.shape(object).links) {
-    slot = Int(object) + 1 + index
-    @set_link(object, index, saved.target(slot), saved.is_weak(slot)) catch _ {
+    (target, is_weak) = saved.link(object, index)
+    @set_link(object, index, target, is_weak) catch _ {
       panic("the object was made with this many links")
     }
   }

@@ -16,8 +16,17 @@ pub fn Row.of(bytes: [u8]) -> Row fails BadSave {
 
 pub inline fn Row.size(self) -> Size { @bytes.size / 8 }
 
+pub spec fn Row.word_at(self, index: Int) -> Int {
+  opaque
+
+  claim Int.min_value() <= result <= Int.max_value()
+
+  if 0 <= index < @size() { Int.wrap(@bytes.load_le64(8 * index)) } else { 0 }
+}
+
 pub inline fn Row.at(self, index: Int) -> Int {
   require 0 <= index < @size()
+  claim result == @word_at(index)
 
   Int.wrap(@bytes.load_le64(8 * index))
 }

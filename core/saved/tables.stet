@@ -14,9 +14,25 @@ pub type SavedRoots {
   // The one that was released last is last.
   pub readonly vacant: List<u32>,
 }
+  claim every root in @entries {
+    0 <= root.serial <= @made and (root.serial == 0) == (root.object == nowhere)
+  }
+  claim lists_vacancies(@vacant, @entries)
+
+spec fn lists_vacancies(vacant: [u32], entries: [SavedRoot]) -> Bool {
+  (every index in vacant { index < entries.size and entries[index].serial == 0 })
+    and every j in 0..vacant.size {
+      every i in 0..j { vacant[i] != vacant[j] }
+    }
+}
 
 pub data SavedWatch { serial: Int, tag: Int, target: Address }
+
 pub type SavedWatches { pub readonly made: Made, pub readonly waiting: List<SavedWatch> }
+  claim every watch in @waiting { 0 < watch.serial <= @made }
+  claim every j in 0..@waiting.size {
+    every i in 0..j { @waiting[i].serial < @waiting[j].serial }
+  }
 
 fn address_in(word: Int) -> Address fails BadSave { u32.of(word) else fail BadSave {} }
 
@@ -49,8 +65,17 @@ fn reuses_a_serial(entries: [SavedRoot]) -> Bool {
 
 // Each vacant entry has to be listed once.
 fn read_vacant(edit row: Row, entries: [SavedRoot]) -> List<u32> fails BadSave {
+  claim if succeeds { lists_vacancies(result, entries) }
+
   var is_due = entries.map(entry => entry.serial == 0), vacant = List<u32>()
   for _ in 0..entries.count(entry => entry.serial == 0) {
+    invariant lists_vacancies(vacant, entries) and is_due.size == entries.size
+    invariant every at, due in is_due {
+      if due { entries[at].serial == 0 }
+    }
+
+    invariant every listed in vacant { not is_due[listed] }
+
     index = u32.of(row.next()) else fail BadSave {}
     if index >= entries.size or not is_due[index] { fail BadSave {} }
     is_due[index] = false
@@ -66,6 +91,8 @@ pub fn SavedWatches.read(edit row: Row) -> SavedWatches fails BadSave {
   words = row.take_items(size, item_words: 3)
   var waiting = List<SavedWatch>(), previous = 0
   for at in 0..size {
+    invariant 0 <= previous <= made and every watch in waiting { 0 < watch.serial <= previous }
+
     (serial, tag) = (words.at(3 * at), words.at(3 * at + 1))
     if not previous < serial <= made { fail BadSave {} }
     waiting.push(SavedWatch { serial, tag, target: address_in(words.at(3 * at + 2)) })
