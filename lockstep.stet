@@ -446,18 +446,41 @@ pub fn ScriptHeap.save(self) -> List<u8> {
 // come from anyone. A bad save is refused as such, even by a console that it wouldn't fit.
 pub fn ScriptHeap.load(bytes: [u8], memory: Memory, nursery: Memory = default_nursery) -> ScriptHeap
     fails BadSave | OutOfMemory {
+  claim if Save.read(bytes) returns save {
+    if save.objects.size() > memory / word_bytes {
+      fails OutOfMemory
+    } else {
+      succeeds and result.is_loaded_from(save)
+    }
+  } else {
+    fails BadSave
+  }
+
+  // A save has no garbage, so it only fails to fit when its observable objects don't.
+  claim if succeeds { result.space.used_words() == result.ideal().needed_words() }
+  claim if succeeds {
+    result.capacity() == memory / word_bytes
+      and result.young_collections == 0
+      and result.full_collections == 0
+  }
+
   save = Save.read(bytes)
   if save.objects.size() > memory / word_bytes { fail OutOfMemory {} }
 
-  var heap = ScriptHeap {
-    space: Space.load(save.objects, memory / word_bytes),
-    roots: Roots.load(save.roots),
-    watches: Watches.load(save.watches),
-    nursery_words: nursery / word_bytes,
-  }
-
+  space = Space.load(save.objects, memory / word_bytes)
+  roots = Roots.load(save.roots, space.words.places)
+  watches = Watches.load(save.watches, space.words.places)
+  var heap = ScriptHeap { space, roots, watches, nursery_words: nursery / word_bytes }
   heap.reset_low_words()
+  proof nothing_loaded_is_garbage(heap, save)
   heap
+}
+
+// The heap has just the objects, the roots and the watches that the save describes.
+spec fn ScriptHeap.is_loaded_from(self, save: Save) -> Bool {
+  @space.is_loaded_from(save.objects)
+    and @ideal().holds == save.roots.holds(@space.places())
+    and @ideal().requests == save.watches.requests(@space.places())
 }
 
 // Undoes `Root.to_numbers`. Made-up numbers give none, a root that's held or a released one.

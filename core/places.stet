@@ -9,6 +9,9 @@ pub spec data Place { id: Int = 0, offset: Int = 0, links: Int = 0, numbers: Int
 // empty link needs no rule of its own.
 pub spec data Places { list: List<Place> = [Place {}], next_id: Int = 1 }
 
+// In a loaded heap, this stands for each watched object that had been freed or was garbage.
+pub const freed_id = 1
+
 pub spec fn Places.top(self) -> Int { @list.size }
 
 pub spec fn Places.at(self, word: Int) -> Place {
@@ -120,4 +123,9 @@ pub proof fn addresses_are_found(places: Places) {
   claim every word in 0..places.top() {
     places.holds(places.id(word)) and places.address_of(places.id(word)) == places.object_of(word)
   }
+}
+
+pub proof fn earlier_objects_differ(places: Places, object: Int) {
+  require places.is_valid(), places.is_object(object)
+  claim every word in 0..object { places.id(word) != places.id(object) }
 }

@@ -102,16 +102,32 @@ pub spec fn Roots.are_allowed(self, graph: Graph) -> Bool { @all_satisfy(at => g
 pub fn Roots.new() -> Roots { Roots {} }
 
 // None of the entries is recent, so their objects have to be old.
-pub fn Roots.load(saved: SavedRoots) -> Roots {
+pub fn Roots.load(saved: SavedRoots, places: ProofOnly<Places>) -> Roots {
+  proved require places.is_valid() and every root in saved.entries { places.is_object(root.object) }
+  claim result.holds == saved.holds(places) and result.point_into(places)
+  claim result.know_young(places.top())
+
   var entries =
     saved.entries.map(root => Entry { serial: root.serial, address: root.object, is_recent: false })
   var first_vacant = entries.size
-  for index in saved.vacant {
+  for done, index in saved.vacant {
+    invariant entries.size == saved.entries.size
+    invariant first_vacant == if done == 0 { entries.size } else { saved.vacant[done - 1] }
+    invariant every at, entry in entries {
+      root = saved.entries[at]
+      not entry.is_recent and entry.address == root.object and max(entry.serial, 0) == root.serial
+    }
+
+    invariant every at in 0..done {
+      entries[saved.vacant[at]].serial
+        == -1 - if at == 0 { entries.size } else { saved.vacant[at - 1] }
+    }
+
     entries[index].serial = ~first_vacant
     first_vacant = index
   }
 
-  Roots { entries, first_vacant, last_serial: saved.made }
+  Roots { entries, first_vacant, last_serial: saved.made, holds: proof_only(saved.holds(places)) }
 }
 
 pub inline fn Roots.add(edit self, address: Address, places: ProofOnly<Places>) -> Root {

@@ -6,7 +6,7 @@ import ../ideal/objects { IdSet }
 import ../ideal/requests { Requests }
 import ./layout { Address, nowhere }
 import ./marks { Marks, Scope, old_objects_stay, source_undoes_rank, unmarked_objects_go }
-import ./places { Places }
+import ./places { Places, freed_id }
 import ./saved/tables { SavedWatches }
 
 // A request for one notice. The same calls give equal Watches on every console.
@@ -116,13 +116,19 @@ pub spec fn Watches.is_waiting(self, watch: Watch) -> Bool {
 pub fn Watches.new() -> Watches { Watches {} }
 
 // None of the watches is recent, so their objects have to be old.
-pub fn Watches.load(saved: SavedWatches) -> Watches {
+pub fn Watches.load(saved: SavedWatches, places: ProofOnly<Places>) -> Watches {
+  proved require places.is_valid() and freed_id < places.next_id and not places.holds(freed_id)
+  proved require every watch in saved.waiting { places.is_object(watch.target) }
+  claim result.requests == saved.requests(places) and result.point_into(places)
+  claim result.know_young(places.top())
+
   entries = saved.waiting.map(watch => {
     Entry { serial: watch.serial, tag: watch.tag, target: watch.target, is_canceled: false }
   })
 
   tracked = positions_with_targets(entries)
-  Watches { entries, tracked, last_serial: saved.made, promoted_serial: saved.made }
+  requests: ProofOnly<Requests> = proof_only(saved.requests(places))
+  Watches { entries, tracked, last_serial: saved.made, promoted_serial: saved.made, requests }
 }
 
 pub fn Watches.add(edit self, target: Address, tag: Int, places: ProofOnly<Places>) -> Watch {

@@ -8,7 +8,7 @@ import ./marks {
   Marks, early_words_stay, moved_is_valid, object_moves_whole, order_is_kept, run_moves_whole,
   stretch_words,
 }
-import ./places { Places }
+import ./places { Places, freed_id }
 
 part proofs/words
 
@@ -76,6 +76,14 @@ pub fn Words.new(size: Size) -> Words {
   claim result.is_valid() and result.places == Places {} and result.low.size == size
 
   Words { low: List.filled(size, u32(0)), high: List.filled(size, u32(0)) }
+}
+
+// Uses up `freed_id`, on an object that memory doesn't hold. Only proofs can tell.
+pub fn Words.skip_id(edit self) {
+  proved require @is_valid() and @places == Places {}
+  claim @is_valid() and @places == Places { next_id: freed_id + 1 }
+
+  @places = proof_only(Places { next_id: freed_id + 1 })
 }
 
 // Makes an object whose links are empty and whose numbers are 0.

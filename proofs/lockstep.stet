@@ -115,3 +115,45 @@ proof fn survivors_are_kept(space: Space, marks: Marks, kept: IdSet) {
     unmarked_objects_go(marks, places)
   }
 }
+
+proof fn closed_ids_are_closed_in_save(heap: ScriptHeap, save: Save, ids: IdSet) {
+  require heap.is_loaded_from(save), heap.ideal().is_closed(ids, true)
+  claim every object in first_address..heap.space.top {
+    if save.objects.is_object(object) { ids.has(heap.space.id(object)) }
+  }
+
+  addresses = IdSet {
+    flags: range_list(0, heap.space.top).map(word => ids.has(heap.space.id(word))),
+  }
+
+  prove every word in 0..heap.space.top { addresses.has(word) == ids.has(heap.space.id(word)) }
+  prove every at, root in save.roots.entries {
+    heap.ideal().holds.all[at].object == heap.space.id(root.object) and addresses.has(root.object)
+  }
+
+  prove save.objects.is_closed(addresses, save.roots.entries)
+}
+
+proof fn nothing_loaded_is_garbage(heap: ScriptHeap, save: Save) {
+  require heap.is_loaded_from(save)
+  claim heap.space.used_words() == heap.ideal().needed_words()
+
+  prove every ids: IdSet {
+    if heap.ideal().is_closed(ids, true) {
+      every object in 0..heap.space.top {
+        if save.objects.is_object(object) { ids.has(heap.space.id(object)) }
+      }
+    }
+  } by {
+    closed_ids_are_closed_in_save(heap, save, ids)
+  }
+
+  prove every object in 0..heap.space.top {
+    if save.objects.is_object(object) { heap.ideal().reaches(heap.space.id(object), true) }
+  }
+
+  addresses_are_found(heap.space.places())
+  closed_words_have_all(heap, true, _ => true)
+  prove heap.space.holds_just(heap.ideal().observable())
+  words_add_up(heap.space, heap.ideal().observable())
+}

@@ -29,6 +29,11 @@ pub spec fn SavedObjects.is_weak(self, object: Int, index: Int) -> Bool {
   @word_at(object + 1 + index) % 4 == 1
 }
 
+pub spec fn SavedObjects.number(self, object: Int, index: Int) -> Int {
+  opaque
+  @word_at(object + 1 + @link_count(object) + index)
+}
+
 spec fn links_in(row: Row, object: Int) -> Int {
   opaque
 

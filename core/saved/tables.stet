@@ -1,5 +1,8 @@
 // The roots and the watches in a save.
+import ../../ideal/holds { Hold, Holds }
+import ../../ideal/requests { Request, Requests }
 import ../layout { Address, nowhere }
+import ../places { Places, freed_id }
 import ./row { BadSave, Row }
 
 // How many roots or watches have been made. The limit leaves room to go on counting.
@@ -26,6 +29,15 @@ spec fn lists_vacancies(vacant: [u32], entries: [SavedRoot]) -> Bool {
     }
 }
 
+// What the roots amount to, once the objects are in these places.
+pub spec fn SavedRoots.holds(self, places: Places) -> Holds {
+  Holds {
+    all: @entries.map(root => Hold { serial: root.serial, object: places.id(root.object) }),
+    vacant: @vacant.reversed().map(index => Int(index)),
+    made: @made,
+  }
+}
+
 pub data SavedWatch { serial: Int, tag: Int, target: Address }
 
 pub type SavedWatches { pub readonly made: Made, pub readonly waiting: List<SavedWatch> }
@@ -33,6 +45,31 @@ pub type SavedWatches { pub readonly made: Made, pub readonly waiting: List<Save
   claim every j in 0..@waiting.size {
     every i in 0..j { @waiting[i].serial < @waiting[j].serial }
   }
+
+// What the watches amount to. Those that have no target are on the object `freed_id`.
+pub spec fn SavedWatches.requests(self, places: Places) -> Requests {
+  opaque
+
+  claim result.all.size == @made
+  claim every watch in @waiting { result.at(watch.serial) == watch.request(places) }
+  claim every serial: Int {
+    if result.at(serial).is_waiting {
+      any watch in @waiting { watch.serial == serial }
+    }
+  }
+
+  Requests { all: range_list(1, @made + 1).map(serial => @request_at(serial, places)) }
+}
+
+spec fn SavedWatches.request_at(self, serial: Int, places: Places) -> Request {
+  at = @waiting.find_where(watch => watch.serial == serial) else return Request {}
+  @waiting[at].request(places)
+}
+
+spec fn SavedWatch.request(self, places: Places) -> Request {
+  object = if @target == nowhere { freed_id } else { places.id(@target) }
+  Request { object, tag: @tag, is_waiting: true }
+}
 
 fn address_in(word: Int) -> Address fails BadSave { u32.of(word) else fail BadSave {} }
 
