@@ -94,6 +94,14 @@ pub fn Lobby.join<Game: Owned + Copy>(
   memory: Memory,
   nursery: Memory = default_nursery,
 ) -> Int fails BadSave | OutOfMemory {
+  claim if (old self).is_deserted() { fails OutOfMemory }
+  claim if fails { identical(self, old self) }
+  claim if succeeds {
+    result == old @consoles.size and @consoles.size == result + 1 and @is_playing(result)
+  }
+
+  claim every at, console in old @consoles { identical(@consoles[at], console) }
+
   host = @consoles.first_where(console => not console.has_run_out) else fail OutOfMemory {}
   heap = ScriptHeap.load(host.heap.save(), memory, nursery)
   @consoles.push(SimulatedConsole { heap, game: host.game })

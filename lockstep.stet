@@ -446,6 +446,8 @@ pub fn ScriptHeap.save(self) -> List<u8> {
 // come from anyone. A bad save is refused as such, even by a console that it wouldn't fit.
 pub fn ScriptHeap.load(bytes: [u8], memory: Memory, nursery: Memory = default_nursery) -> ScriptHeap
     fails BadSave | OutOfMemory {
+  claim never panics
+  claim terminates
   claim if Save.read(bytes) returns save {
     if save.objects.size() > memory / word_bytes {
       fails OutOfMemory
@@ -484,10 +486,20 @@ spec fn ScriptHeap.is_loaded_from(self, save: Save) -> Bool {
 }
 
 // Undoes `Root.to_numbers`. Made-up numbers give none, a root that's held or a released one.
-pub fn ScriptHeap.root_from(self, numbers: (Int, Int)) -> Root? { @roots.root_from(numbers) }
+pub fn ScriptHeap.root_from(self, numbers: (Int, Int)) -> Root? {
+  claim (result is not none) == (0 < numbers.1 <= @ideal().holds.made)
+  claim if result is some(root) { root.to_numbers() == numbers }
+
+  @roots.root_from(numbers)
+}
 
 // Undoes `Watch.to_number`. It gives none if this heap hasn't made such a watch.
-pub fn ScriptHeap.watch_from(self, number: Int) -> Watch? { @watches.watch_from(number) }
+pub fn ScriptHeap.watch_from(self, number: Int) -> Watch? {
+  claim (result is not none) == (0 < number < @ideal().requests.next_serial())
+  claim if result is some(watch) { watch.to_number() == number }
+
+  @watches.watch_from(number)
+}
 
 // How much of the heap's size objects take up, including garbage. This differs between consoles, so
 // a script must never see it.

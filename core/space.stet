@@ -29,7 +29,7 @@ pub type Space {
   pub readonly objects: ProofOnly<Objects> = proof_only(Objects {}),
 }
   claim @words.is_valid() and @top == @words.places.top()
-  claim first_address <= @young_start <= @top <= @limit <= @words.low.size
+  claim first_address <= @young_start <= @top <= @limit <= @words.low.size and @limit < @weak.room()
   claim @words.places.object_of(@young_start) == @young_start
   claim has_sound_links(@words, @weak)
   claim holds_objects(@words, @weak, @objects)

@@ -10,6 +10,9 @@ pub type WeakLinks { blocks: List<u64> }
 
 pub spec fn WeakLinks.is_weak(self, word: Int) -> Bool { is_set(@blocks, word) }
 
+// How many words there are bits for.
+pub spec fn WeakLinks.room(self) -> Int { 64 * @blocks.size }
+
 pub fn WeakLinks.new() -> WeakLinks {
   claim every word: Int { not result.is_weak(word) }
 
@@ -18,6 +21,7 @@ pub fn WeakLinks.new() -> WeakLinks {
 
 // Makes room for the words up to `end`.
 pub fn WeakLinks.cover(edit self, end: Address) {
+  claim @room() > end
   claim every word: Int { @is_weak(word) == (old self).is_weak(word) }
 
   @blocks.grow_to(end / 64 + 1, 0)
@@ -30,6 +34,7 @@ pub inline fn WeakLinks.has(self, slot: Size) -> Bool {
 }
 
 pub inline fn WeakLinks.set(edit self, slot: Size, is_weak: Bool) {
+  require slot / 64 < @blocks.size
   claim every word: Int {
     @is_weak(word) == if word == slot { is_weak } else { (old self).is_weak(word) }
   }

@@ -61,3 +61,22 @@ fn reports_a_dead_cycle(memory: Memory, tag: Int, collects: Bool) -> Bool {
   notices = heap.checkpoint()
   notices.size == 1 and notices[0].tag == tag
 }
+
+// A root and a watch come back from their numbers as themselves.
+fn survive_as_numbers(edit heap: ScriptHeap) -> Bool {
+  claim if succeeds { result }
+
+  root = heap.allocate()
+  watch = heap.watch(root, tag: 0)
+  heap.root_from(root.to_numbers()) == root and heap.watch_from(watch.to_number()) == watch
+}
+
+// Made-up numbers that reach no object don't come to reach the next one that's made.
+fn stays_released(edit heap: ScriptHeap, numbers: (Int, Int)) -> Bool {
+  claim if succeeds { result }
+
+  root = heap.root_from(numbers) else return true
+  was_held = heap.is_same_object(root, root) catch _ { false }
+  _ = heap.allocate()
+  was_held or not (heap.is_same_object(root, root) catch _ { false })
+}
