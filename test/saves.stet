@@ -1,0 +1,38 @@
+// Saves and loads at sizes that take a built program. A Stet test counts a step for each word of a
+// new heap, though the system only provides the pages that are used.
+import lockstep { ScriptHeap }
+
+const memory = 1 << 30
+
+// This takes a fraction of a second. Going through the whole heap each time would take an hour.
+fn move_a_small_game() {
+  var heap = ScriptHeap.new(memory)
+  _ = heap.allocate(links: 1, numbers: 1)
+  start = Clock.monotonic()
+  for _ in 0..10_000 {
+    heap = ScriptHeap.load(heap.save(), memory)
+    if Clock.monotonic() - start > 60s { panic("the time goes with the heap's size") }
+  }
+}
+
+// Neither of its counts fits in a header.
+fn move_a_huge_object() {
+  var heap = ScriptHeap.new(memory)
+  (links, numbers) = ((1 << 23) + 1, 300)
+  object = heap.allocate(links, numbers)
+  heap.set_weak_link(object, links - 1, object)
+  heap.set_number(object, numbers - 1, Int.min_value())
+
+  bytes = heap.save()
+  var loaded = ScriptHeap.load(bytes, heap.used_bytes())
+  is_intact = loaded.save() == bytes
+    and loaded.link_count(object) == links
+    and loaded.number(object, numbers - 1) == Int.min_value()
+    and loaded.follow(object, links - 1) is not none
+  if not is_intact { panic("a huge object was changed") }
+}
+
+fn main() {
+  move_a_small_game()
+  move_a_huge_object()
+}
