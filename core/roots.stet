@@ -111,7 +111,6 @@ pub fn Roots.load(saved: SavedRoots, places: ProofOnly<Places>) -> Roots {
     saved.entries.map(root => Entry { serial: root.serial, address: root.object, is_recent: false })
   var first_vacant = entries.size
   for done, index in saved.vacant {
-    invariant entries.size == saved.entries.size
     invariant first_vacant == if done == 0 { entries.size } else { saved.vacant[done - 1] }
     invariant every at, entry in entries {
       root = saved.entries[at]

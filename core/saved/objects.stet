@@ -150,7 +150,6 @@ pub fn SavedObjects.read(edit rest: Row) -> SavedObjects fails BadSave {
   set_bit(edit starts, nowhere)
   while object < top {
     invariant object >= first_address and lie_end_to_end(row, starts, object)
-    invariant starts.size == top / 64 + 1
 
     set_bit(edit starts, object)
     object += shape_in(row, object).words()
@@ -173,7 +172,7 @@ fn SavedObjects.has_sound_links(self) -> Bool {
   var object = Int(first_address)
   while object < @top {
     invariant first_address <= object <= @top and (object == @top or @is_object(object))
-    invariant @are_linked_up_to(object)
+    invariant @are_linked_up_to(object)  // The earlier objects have passed.
 
     shape = @shape(object)
     for slot in object + 1..object + 1 + shape.links {

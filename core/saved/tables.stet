@@ -106,7 +106,6 @@ fn read_vacant(edit row: Row, entries: [SavedRoot]) -> List<u32> fails BadSave {
 
   var is_due = entries.map(entry => entry.serial == 0), vacant = List<u32>()
   for _ in 0..entries.count(entry => entry.serial == 0) {
-    invariant lists_vacancies(vacant, entries) and is_due.size == entries.size
     invariant every at, due in is_due {
       if due { entries[at].serial == 0 }
     }
