@@ -45,6 +45,9 @@ An object has a fixed count of links and of 64-bit numbers, and takes 8 bytes of
 | `checkpoint()` | Clears the weak links to dead objects, and returns the notices. |
 | `collect_young()`, `collect()` | Collects privately now, as in a frame with time to spare. `allocate` does that by itself too. |
 | `checksum()` | Hashes all that a script could observe, for comparing consoles. |
+| `save()`, `ScriptHeap.load(bytes, memory, nursery)` | Turns a heap into bytes, or those into a heap of any size. |
+| `root.to_numbers()`, `root_from(numbers)` | Turns a root into two numbers, or back. |
+| `watch.to_number()`, `watch_from(number)` | Does the same for a watch, with one number. |
 
 A released root or a bad index fails the same way on every console. Only `OutOfMemory` and the statistics (`used_bytes()`, `young_collections` and `full_collections`) differ between consoles, so never let a script see those. A console that runs out of memory has to leave the game. Objects that only weak links lead to, and watches on dead objects, take up memory until the next checkpoint, so have one often enough for your smallest console.
 
@@ -67,6 +70,32 @@ fn main() {
 ```
 demo/main.stet is a whole small game on four consoles. Build it with `stet build demo/main.stet -o tmp/demo`, and run tmp/demo.
 
+## Joining late
+A heap can be saved at any point, and loaded on a console of another size. Send your own state along with it, with its roots and watches as numbers.
+
+```stet
+import games/lockstep { ScriptHeap }
+
+fn main() {
+  var heap = ScriptHeap.new(1 << 20)
+  ship = heap.allocate(numbers: 1)
+  heap.set_number(ship, 0, 100)
+  (bytes, ship_numbers) = (heap.save(), ship.to_numbers())  // Send these to the late player.
+
+  joined = ScriptHeap.load(bytes, 64 * 1024)  // This can fail with BadSave or OutOfMemory.
+  if joined.root_from(ship_numbers) is some(same_ship) {
+    Console.print("joined, with {joined.number(same_ship, 0)} health")
+  }
+}
+```
+That prints `joined, with 100 health`. From then on, the two heaps give the same answers and checksums.
+
+Consoles that were given the same calls save the same bytes. A save takes the size of the observable objects, 24 bytes for each waiting watch, up to 24 for each of the most roots ever held at once, and 64. core/saves.stet describes the format, which later releases will still load.
+
+`load` fails with `BadSave` if the bytes are damaged or of an unknown version, and otherwise with `OutOfMemory` if the objects don't fit. It's safe to give it bytes from anyone. But a cheat can forge a sound heap with other contents, so compare the loaded heap's checksum with the other players'.
+
+In a lobby, `lobby.join(memory, nursery)` between two frames adds a console, and returns its number. It starts from the save and the game of the first console that's still playing. You can leave out the nursery, as in `new` and `load`.
+
 ## Speed and memory
 The collector is generational, and slides survivors together, so objects can fill the whole heap. In a large heap, full collections, checkpoints and checksums share their work among the idle cores. The answers are the same on any number of cores, and `STET_CORES` limits how many are used.
 
@@ -87,25 +116,40 @@ The last three visit every live object without a break, so a large game should s
 
 That takes some spare room, so leave at least twenty times the size of the temporaries that are in use at once. With much less, they become old, and only full collections recover them. Beside a million live objects, with ten temporaries in use, an allocation took 5 ns with 10 KB to spare and 80 µs with 1 KB.
 
-Most objects take only half their size in real memory. One takes its full size once it has held a number that doesn't fit in 32 signed bits, or if it has 255 numbers or about 8 million links. Memory is taken in pages, so such objects can bring their neighbors up to full size too. A copy of a heap takes its whole size at once, however little is in it, and copying 256 MB takes about 150 ms.
+Saving and loading go by what's in use, and not by the heap's size. In a later run on a quieter machine, the million objects made a save of 40 MB:
+
+| | 42 MB heap | 440 MB heap |
+|-|-:|-:|
+| A checksum | 19 ms | 19 ms |
+| Saving | 15 ms | 14 ms |
+| Loading | 31 ms | 31 ms |
+
+So a late join takes about 45 ms, and the time to send the bytes. A million objects that only link to each other at random took about 50 ms to save and 100 ms to load. A heap with one object saves and loads in about 30 µs, even at the largest size.
+
+Most objects take only half their size in real memory. One takes its full size once it has held a number that doesn't fit in 32 signed bits, or if it has 255 numbers or about 8 million links. Memory is taken in pages, so such objects can bring their neighbors up to full size too. A copy of a heap takes its whole size at once, however little is in it, and copying 256 MB takes about 150 ms. A save is the cheaper snapshot.
 
 The collector's own tables are on top of the size that you give. They take 1.6% of the part of the heap that has been used, and about 4% more during a full collection or a checksum. There's also 1 MB during a large checksum, about 24 bytes for each root and 32 for each waiting watch, and up to 8 bytes for each object and each link in lists of work. The table of roots never shrinks, and each full collection and checksum reads all of it.
 
 ## What's proved and what's tested
-The proofs compare the collector with an **ideal heap**, which has no size and no addresses, and never frees anything. To see what they promise, read ideal/ and the claims in lockstep.stet. They cover calls that return or fail, and don't rule out a panic or an endless loop. Indexes and arithmetic that aren't proved safe are checked at run time.
+The proofs compare the collector with an **ideal heap**, which has no size and no addresses, and never frees anything. To see what they promise, read ideal/ and the claims in lockstep.stet. They cover calls that return or fail, and only rule out a panic or an endless loop in `load`. Indexes and arithmetic that aren't proved safe are checked at run time.
 
 Proved, for every size of heap and nursery:
-- **Consoles agree.** Each call gives the ideal heap's answer and makes its change, apart from `OutOfMemory`, the statistics and the checksum. So the same calls give the same roots, numbers, weak reads and notices on every console that has enough memory. A failed call changes nothing that a script can see.
+- **Consoles agree.** Each call gives the ideal heap's answer and makes its change, apart from `OutOfMemory`, the statistics, the checksum and the save. So the same calls give the same roots, numbers, weak reads and notices on every console that has enough memory. A failed call changes nothing that a script can see.
 - **A private collection can't be seen.** `collect`, `collect_young` and the collections inside `allocate` leave the ideal heap as it was. They clear no weak link, deliver no notice, and lose nothing that a script could read.
 - **A checkpoint goes by reachability.** It clears exactly the live objects' weak links to dead ones, which are those that no chain of strong links leads to from a root. Each waiting watch on a dead object gets one notice, with its tag, oldest watch first. No other watch gets one.
 - **Garbage never fills the heap.** An allocation fails exactly when the observable objects and the new one wouldn't fit together, and `collect` leaves just the observable objects.
+- **No bytes crash `load`, or give a broken heap.** It always ends without a panic, unless the machine itself runs out of memory, and all of the above holds in any heap that it returns. Whether bytes are a bad save doesn't depend on the console. Any other save loads exactly when its objects fit, and all of those are observable. The new heap has just the objects, roots and watches that were read from the bytes, and no collections counted.
+- **Roots and watches come back from their numbers.** Numbers are refused exactly when they name a serial that the heap hasn't handed out, and any others give a root or a watch that the rules above cover.
+- **A lobby's `join`** adds one playing console with the next number, or else changes nothing. It leaves the others alone, and fails as out of memory if nobody is playing. It's only tested that the new console has the first playing one's heap and game.
 - **A lobby's `play`** only returns if some console is still playing, and all that are have the same checksum and equal games. Unless it's passing on your frame's own failure, it only fails if the two consoles that it names differ, or if none is left. It's only tested that it runs the frame once on each console, that a console only leaves when it runs out of memory, and that a `Desync` names the right frame.
 
-Those rest on proofs of the code as it ships: narrow and wide objects, weak bits, roots, watches, remembered links, marking and compaction, including the paths that share work among cores. A parallel loop is proved as if its passes ran in order. That several cores give the same result is Stet's guarantee, and is tested here. In case the ideal heap shares a mistake with the code, proofs/laws.stet also proves four short stories in a player's terms.
+Those rest on proofs of the code as it ships: narrow and wide objects, weak bits, roots, watches, remembered links, marking and compaction, including the paths that share work among cores. A parallel loop is proved as if its passes ran in order. That several cores give the same result is Stet's guarantee, and is tested here. In case the ideal heap shares a mistake with the code, proofs/laws.stet also proves six short stories in a player's terms.
 
 A program that imports the package proves some of this again at its first release, which takes 20 to 40 s on four cores.
 
 Only tested:
 - **The checksum's value.** The marking that it starts with is proved, and so is the digest's taking each word of a batch in order. Turning the marked objects, roots and watches into those words isn't. So it's only tested that consoles get the same checksum, and that a difference changes it. Generated and long random scripts run on heaps of many sizes, and their checksums are compared after every call. They're also compared with a model, which is written apart from the ideal heap and has a plain version of the checksum.
-- **Several cores.** test/cores.sh compares heaps of over a million words with that model, with limits of one to eight cores. Stet only uses idle cores, so a small or busy machine tries fewer. test/large.stet plays a game with a million objects on three consoles, and test/game.stet checks that the benchmark's game still has the same checksums and notices.
+- **That a loaded heap is the one that was saved.** A save is written from the checksum's words, so it's only tested that consoles save the same bytes, that those load, and that no later call can tell. The random scripts compare their saves with the model's and with the limit on size, and are also run with each save loaded and played on. test/game.stet moves the benchmark's game from 256 MB to 60 MB between two checkpoints.
+- **Which saves are bad.** Every cut and every change to one byte of a small save is refused. So is a forgery that breaks each rule of the format, and thousands of other forgeries are either refused or saved again as the same bytes. Nothing proves how long a refusal takes.
+- **Several cores.** test/cores.sh compares heaps of over a million words with that model, with limits of one to eight cores. Stet only uses idle cores, so a small or busy machine tries fewer. test/large.stet plays a game with a million objects on three consoles and one that joins, and test/game.stet checks that the benchmark's game still has the same checksums and notices.
 - **When the heap collects,** such as that short-lived garbage only needs young collections, and that earlier roots and watches don't slow those down. The times above are measured by hand.

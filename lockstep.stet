@@ -65,7 +65,7 @@ pub type ScriptHeap {
   claim every method { @capacity() == (old self).capacity() }
 
 // All that a script can see of the heap. Each call below claims what it answers and what it changes
-// in terms of this alone, apart from `OutOfMemory`, the statistics and the checksum.
+// in terms of this alone, apart from `OutOfMemory`, the statistics, the checksum and the save.
 spec fn ScriptHeap.ideal(self) -> IdealHeap {
   IdealHeap { objects: @space.objects, holds: @roots.holds, requests: @watches.requests }
 }
