@@ -1,7 +1,7 @@
 # Notes
 
 ## Open questions about the spec
-- **What if a lobby's own save is refused?** The ticket lets loading refuse a save that counts over 2^62 roots or watches, and only gives joining one failure, out of memory. A heap that was loaded from a forged save can pass that count as it plays. Here `join` then fails with `BadSave`, and the lobby is unchanged.
+None.
 
 ## Rules that must always hold
 1. Given the same calls, every console that has enough memory gets the same answers, however many cores it has: the same weak reads, and the same notices in the same order.
@@ -14,9 +14,14 @@
 8. The same calls give the same save on every console.
 9. No bytes, however damaged, crash a console or give it a heap that breaks a rule. Whatever loads would save as exactly those bytes, and all consoles agree on which saves are bad.
 10. Later releases give the same checksums, and load every earlier release's saves.
+11. `checkpoint_if_over` either does exactly what an ordinary checkpoint does, or changes nothing that a script can see.
+12. `checkpoint_if_over` never fails, even in a full heap.
 
 ## Other rules
 - An object dies at the first checkpoint at which no chain of strong links leads to it from a root. A weak read before then brings it back.
+- `checkpoint_if_over(limit)` makes a checkpoint exactly when the observable objects take more than `limit` bytes. Those include dead ones behind weak links. Garbage that no script could observe doesn't count, even if it hasn't been freed, because that differs between consoles and would break rule 1.
+- For that limit, an object counts as 8 bytes and 8 for each link and number, and roots and watches count for nothing. The limit is any Int from 0 up, and holds for that call alone. If the live objects are over it, every call makes a checkpoint.
+- That call adds next to nothing to a game whose objects are well under the limit.
 - A notice carries a number that the script chose, and never an object, so it can't revive anything.
 - Enough memory is room for the objects that a script could still observe, and for the one being allocated. The collector's own tables are on top of that, and have no limit. So four million watches between two checkpoints take about 100 MB, even beside a 64 KB heap.
 - Temporaries become old once they take an eighth of the spare room. So with almost none, each allocation can cost a full collection, and it still doesn't fail early.
@@ -31,5 +36,6 @@
 - A save's hash only catches accidents. A forged one loads if it describes a sound heap, even one that no calls could have made, unless it counts over 2^62 roots or watches.
 - Numbers for a root or a watch that a heap hasn't made yet are refused, so they can't start to work later. Any others give a root that's held or released for good, or a watch that's waiting or finished for good.
 - A console joins a lobby from the save and the game of the first one that's still playing, and takes the next number. If that doesn't fit, or nobody is playing, `join` fails with `OutOfMemory` and changes nothing.
+- A heap that was loaded from a forged save can pass 2^62 roots or watches as it plays. Joining from it fails with `BadSave`, and changes nothing.
 - In a lobby, a console that runs out of memory leaves for good, and the others play on. `play` fails with `OutOfMemory` once none is left. Any other failure of a frame is passed on before the later consoles have played it, so it should end the game.
 - A lobby compares games with `==`. So it misses a Map or a Set that only differs in its order, and reports a `Desync` for a game that holds a NaN.
