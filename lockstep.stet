@@ -38,6 +38,10 @@ pub const word_bytes = 8
 // A heap's size in bytes. The limit, just under 32 GiB, comes from addresses having 32 bits.
 pub type Memory = Int where 0 <= it <= ((1 << 32) - 2) * word_bytes
 
+// How many bytes a heap's objects may take before it has a checkpoint. It may be more than the
+// heap's size.
+pub type Limit = Int where it >= 0
+
 // The new object doesn't fit beside those that a script could still observe, or a save's objects
 // don't fit. This is the only answer that depends on the console.
 pub data OutOfMemory {}
@@ -323,6 +327,25 @@ pub fn ScriptHeap.checkpoint(edit self) -> List<Notice> {
   @space.clear_weak_links(marks, alive)
   @finish_full_collection(marks, alive)
   @watches.take_notices(alive)
+}
+
+// Makes a checkpoint if the objects that a script could still observe take more than `limit` bytes,
+// and returns its notices. Otherwise it returns none. Every console has to call this at the same
+// point and with the same limit, such as at the end of each frame.
+pub fn ScriptHeap.checkpoint_if_over(edit self, limit: Limit) -> List<Notice>? {
+  spec before = (old self).ideal()
+
+  claim (result is not none) == (before.needed_words() * word_bytes > limit)
+  claim if result is some(notices) {
+    @ideal() == before.after_checkpoint() and are_due(notices, before.requests, before.alive())
+  } else {
+    @ideal() == before
+  }
+
+  // Garbage differs between consoles, so it must never be what tips a heap over the limit.
+  if @used_bytes() > limit { @collect() }
+  proof nothing_observable_is_missing(self)
+  if @used_bytes() > limit { @checkpoint() } else { none }
 }
 
 fn ScriptHeap.tracer_for(self, scope: Scope, follows_weak: ProofOnly<Bool>) -> Tracer {
