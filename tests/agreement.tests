@@ -20,6 +20,9 @@ type Step =
   | watch(u8, Int)
   | cancel(u8)
   | checkpoint
+  | limit(u16)
+  // The limit is this many bytes above what the objects take, or below it.
+  | limit_near(i8)
   | collect
   | collect_young
   | save
@@ -88,10 +91,11 @@ fn Trial.apply(edit self, step: Step) {
     :checkpoint => {
       expect @heap.checksum() == @model.checksum()
       due = @model.checkpoint()
-      expect @heap.checkpoint()
-        == due.map(at => Notice { watch: @watches[at], tag: @model.watches[at].tag })
+      expect @heap.checkpoint() == @notices(due)
       expect @heap.used_bytes() == @model.observable_bytes()
     }
+    :limit(limit) => @checkpoint_if_over(limit)
+    :limit_near(gap) => @checkpoint_if_over(max(@model.observable_bytes() + gap, 0))
     :collect_young => if not @skips_collects { @heap.collect_young() }
     :collect => if not @skips_collects {
       @heap.collect()
@@ -101,6 +105,16 @@ fn Trial.apply(edit self, step: Step) {
   }
 
   @most_roots = max(@most_roots, @roots.size)
+}
+
+fn Trial.notices(self, due: [Int]) -> List<Notice> {
+  due.map(at => Notice { watch: @watches[at], tag: @model.watches[at].tag })
+}
+
+fn Trial.checkpoint_if_over(edit self, limit: Int) {
+  due = @model.checkpoint_if_over(limit)
+  expect @heap.checkpoint_if_over(limit) == due.map(places => @notices(places))
+  expect @heap.checksum() == @model.checksum()
 }
 
 fn Trial.save(edit self) {
@@ -253,4 +267,19 @@ fn long_script(seed: u64, size: Int) -> List<Step> {
 test "consoles agree through long scripts" {
   set_time_limit(120s)
   expect_agreement(long_script(u64(each(0..40)), 1000), [400, 808, 1600, 2408, 4000, 40_000])
+}
+
+test "consoles agree through long scripts whose frames end with a limit" {
+  set_time_limit(120s)
+  seed = u64(each(40..50))
+  var rng = random.new(seed), steps = List<Step>()
+  for frame in long_script(seed, 1000).chunks(20) {
+    steps.extend(frame)
+    steps.push(match rng.below(4) {
+      0 => :limit_near(i8(rng.between(-2, 9)))
+      else => :limit(u16(rng.below(4000)))
+    })
+  }
+
+  expect_agreement(steps, [400, 808, 1600, 2408, 4000, 40_000])
 }

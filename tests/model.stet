@@ -57,6 +57,10 @@ pub fn Model.checkpoint(edit self) -> List<Int> {
   due
 }
 
+pub fn Model.checkpoint_if_over(edit self, limit: Int) -> List<Int>? {
+  if @observable_bytes() > limit { @checkpoint() } else { none }
+}
+
 // The memory that a console can't do without.
 pub fn Model.observable_bytes(self) -> Int {
   @found_from_roots(follows_weak: true).keys().sum(id => {
