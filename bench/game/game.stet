@@ -1,5 +1,5 @@
 // A large game, written as any caller of the package would write it.
-import lockstep { Root, ScriptHeap }
+import lockstep { Limit, Notice, Root, ScriptHeap }
 import random
 
 // A unit's links.
@@ -112,7 +112,18 @@ pub fn Game.checksum_if_due(edit self, frame: Int) {
 
 pub fn Game.checkpoint_if_due(edit self, frame: Int) {
   if frame % @scale.checkpoint_every != 0 { return }
-  for notice in @heap.checkpoint() {
+  @receive(@heap.checkpoint())
+}
+
+// Returns whether there was a checkpoint.
+pub fn Game.checkpoint_if_over(edit self, limit: Limit) -> Bool {
+  notices = @heap.checkpoint_if_over(limit) else return false
+  @receive(notices)
+  true
+}
+
+fn Game.receive(edit self, notices: [Notice]) {
+  for notice in notices {
     @outcome.notices += 1
     @outcome.tags = @outcome.tags *% 31 +% notice.tag
   }
