@@ -290,6 +290,13 @@ pub fn ScriptHeap.collect_young(edit self) {
   claim @ideal() == (old self).ideal()
   claim Space.clear_weak_links never called and Watches.take_notices never called
 
+  @collect_young_under(Int.max_value())
+}
+
+// `limit` bounds the spare room, as the heap's size does.
+fn ScriptHeap.collect_young_under(edit self, limit: Limit) {
+  claim @ideal() == (old self).ideal()
+
   marks = @mark_observable(:young)
   free_unmarked(edit @space, edit @roots, edit @watches, marks, :young)
   @young_collections += 1
@@ -298,7 +305,8 @@ pub fn ScriptHeap.collect_young(edit self) {
   // could free them if they became old. So they stay young for as long as looking at them again is
   // cheap beside the allocation that comes in between.
   backlog = @space.backlog() + @roots.backlog() + @watches.backlog()
-  if backlog > min(@nursery_words, @space.free_words()) / 8 {
+  spare_words = min(@space.free_words(), limit / word_bytes - @space.used_words())
+  if backlog > min(@nursery_words, spare_words) / 8 {
     promote(edit @space, edit @roots, edit @watches)
   }
 }
@@ -342,7 +350,9 @@ pub fn ScriptHeap.checkpoint_if_over(edit self, limit: Limit) -> List<Notice>? {
     @ideal() == before
   }
 
-  // Garbage differs between consoles, so it must never be what tips a heap over the limit.
+  // Garbage differs between consoles, so it must never be what tips a heap over the limit. It's
+  // only freed if it might be, and the young garbage goes first, since that's cheap.
+  if @used_bytes() > limit { @collect_young_under(limit) }
   if @used_bytes() > limit { @collect() }
   proof nothing_observable_is_missing(self)
   if @used_bytes() > limit { @checkpoint() } else { none }

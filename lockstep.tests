@@ -35,3 +35,46 @@ test "a link that's set and emptied over and over doesn't pile up work" {
   expect heap.used_bytes() == 40
   expect heap.is_same_object(heap.follow(holder, 0) else panic("the link was lost"), first)
 }
+
+test "a limit that even the garbage is under costs no collection" {
+  var heap = ScriptHeap.new(1 << 20)
+  for _ in 0..100 { heap.release(heap.allocate()) }
+  expect heap.checkpoint_if_over(800) is none
+  expect heap.young_collections == 0 and heap.full_collections == 0
+}
+
+test "temporaries that pass a limit in every frame only cost young collections" {
+  var heap = ScriptHeap.new(1 << 20, nursery: each(8000, 1 << 20))
+  holder = heap.allocate(links: 1, numbers: 1000)
+  for _ in 0..200 {
+    for _ in 0..500 {
+      latest = heap.allocate(numbers: 3)
+      heap.set_link(holder, 0, latest)
+      heap.release(latest)
+    }
+
+    expect heap.checkpoint_if_over(12_000) is none
+  }
+
+  expect heap.full_collections == 0
+}
+
+test "a large nursery doesn't have a limit look at the same objects in every frame" {
+  var heap = ScriptHeap.new(1 << 20, nursery: 1 << 20)
+  _ = heap.allocate(numbers: 1000)
+  heap.release(heap.allocate(numbers: 2000))
+  expect heap.checkpoint_if_over(16_000) is none
+  expect heap.space.backlog() == 0 and heap.full_collections == 0
+}
+
+test "old garbage costs a full collection each time that it fills the room under a limit" {
+  var heap = ScriptHeap.new(1 << 20, nursery: 0)
+  for _ in 0..1000 {
+    object = heap.allocate(numbers: 9)
+    heap.collect_young()
+    heap.release(object)
+    expect heap.checkpoint_if_over(7999) is none
+  }
+
+  expect heap.full_collections == 10
+}
