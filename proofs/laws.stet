@@ -14,6 +14,23 @@ fn stay_in_step(edit a: ScriptHeap, edit b: ScriptHeap, holder: Root, index: Int
   reads_agree and ours == theirs
 }
 
+// A console that has freed its garbage has a checkpoint at the same limits as one that hasn't.
+fn agree_at_a_limit(edit a: ScriptHeap, edit b: ScriptHeap, limit: Limit) -> Bool {
+  proved require a.ideal() == b.ideal()
+  claim result and a.ideal() == b.ideal()
+
+  a.collect()
+  a.checkpoint_if_over(limit) == b.checkpoint_if_over(limit)
+}
+
+// If a limit made no checkpoint, the rest of the heap is there for the next frame.
+fn leaves_room(edit heap: ScriptHeap, limit: Limit, numbers: Size) {
+  proved require limit + (1 + numbers) * word_bytes <= heap.capacity() * word_bytes
+  claim succeeds
+
+  if heap.checkpoint_if_over(limit) is none { _ = heap.allocate(numbers: numbers) }
+}
+
 // An object that only a weak link leads to is still there after a collection, with its number.
 fn outlasts_collection(edit heap: ScriptHeap, holder: Root, target: Root, value: Int) -> Bool {
   claim if succeeds { result }
