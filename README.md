@@ -2,7 +2,7 @@
 A garbage collector for scripts that run in step on several machines. Its weak references and cleanup notices behave identically on all of them, even when their heaps fill and collect at different times.
 
 - A **private collection** happens whenever one console needs room. It keeps everything that a script could still observe, even through weak links, and frees the rest.
-- A **checkpoint** is a call that every console makes at the same point, such as every 600th frame. It clears the weak links to dead objects, and returns their notices in the order they were asked for.
+- A **checkpoint** is a call that every console makes at the same point, such as every 600th frame, or whenever the heap gets too full. It clears the weak links to dead objects, and returns their notices in the order they were asked for.
 
 ## Using it
 Add the package with `stet add DIR games/lockstep`, where DIR is this folder.
@@ -43,6 +43,7 @@ An object has a fixed count of links and of 64-bit numbers, and takes 8 bytes of
 | `is_same_object`, `link_count`, `number_count` | Compares two roots' objects, or gives an object's size. |
 | `watch(object, tag)`, `cancel(watch)` | Asks for a notice of an object's death, or withdraws that. |
 | `checkpoint()` | Clears the weak links to dead objects, and returns the notices. |
+| `checkpoint_if_over(limit)` | Does the same if the objects take more than `limit` bytes, and otherwise returns none. |
 | `collect_young()`, `collect()` | Collects privately now, as in a frame with time to spare. `allocate` does that by itself too. |
 | `checksum()` | Hashes all that a script could observe, for comparing consoles. |
 | `save()`, `ScriptHeap.load(bytes, memory, nursery)` | Turns a heap into bytes, or those into a heap of any size. |
@@ -50,6 +51,41 @@ An object has a fixed count of links and of 64-bit numbers, and takes 8 bytes of
 | `watch.to_number()`, `watch_from(number)` | Does the same for a watch, with one number. |
 
 A released root or a bad index fails the same way on every console. Only `OutOfMemory` and the statistics (`used_bytes()`, `young_collections` and `full_collections`) differ between consoles, so never let a script see those. A console that runs out of memory has to leave the game. Objects that only weak links lead to, and watches on dead objects, take up memory until the next checkpoint, so have one often enough for your smallest console.
+
+## A checkpoint when the heap gets too full
+Instead of guessing how often, you can end each frame with `checkpoint_if_over`.
+
+```stet
+import games/lockstep { ScriptHeap }
+
+const limit = 130  // This is in bytes, and has to be the same on every console.
+
+fn main() {
+  var heap = ScriptHeap.new(64 * 1024)
+  radar = heap.allocate(links: 10)
+  for frame in 1..=6 {
+    ship = heap.allocate(numbers: 1)
+    heap.set_weak_link(radar, frame % 10, ship)
+    _ = heap.watch(ship, tag: frame)
+    heap.release(ship)
+
+    if heap.checkpoint_if_over(limit) is some(notices) {
+      Console.print("frame {frame}: {notices.map(notice => notice.tag)}")
+    }
+  }
+}
+```
+That prints `frame 3: [1, 2, 3]` and `frame 6: [4, 5, 6]`. The call returns none if it made no checkpoint, and an empty list for a checkpoint with no notices. It never fails, even in a full heap.
+
+It counts the objects that a script could still observe, which are the live ones and the dead ones behind weak links. Other garbage doesn't count, since consoles free that at different times. So `used_bytes()` may be over the limit just before a call that makes no checkpoint.
+
+To choose a limit:
+- **Use the same one on every console.** Don't work it out from a console's own size or its `used_bytes()`.
+- **Start from your smallest console's size.** Take off the most that one frame adds, including the temporaries that it has in use at once, since the limit is only looked at between frames. Take off the spare room that "Speed and memory" asks for too.
+- **Keep it well above your live objects,** whose size is `used_bytes()` just after a checkpoint. The less room there is between the two, the more the call costs. If they're over the limit themselves, every call makes a checkpoint.
+- **Keep an occasional ordinary checkpoint if you use watches.** A dead object that no weak link leads to never counts, and nor do its watches. So a game may stay under its limit for good, while its notices wait and take up memory.
+
+For example, test/limit.stet has a game with 6.2 MB of live objects, which runs out of memory in 8 MB with a checkpoint every 600 frames. With a limit of 6.9 MB it fits in 7 MB, and has one about every 230 frames.
 
 ## Comparing consoles
 A `Lobby` plays your game on several simulated consoles. After each frame it compares their checksums and their copies of your own state, and fails with `Desync` if any differ.
@@ -101,7 +137,19 @@ The collector is generational, and slides survivors together, so objects can fil
 
 bench/game plays a minute of a game with 500,000 units, with a checksum every second and a checkpoint every ten. On four x86-64 cores of a busy machine, that takes about 3.4 s with either a 60 MB or a 256 MB heap, and the process peaks at 39 MB or 43 MB. On one core it takes about 5 s. The checksums are two fifths of the time, and so is waiting for the memory of randomly chosen units.
 
-bench/main.stet gave these times on the same four cores, beside a million live objects (40 MB):
+bench/game/limits.stet ends each of that game's 3,600 frames with `checkpoint_if_over`. Its live objects take 48.8 MB. On four cores of a quieter machine, where the game took 2.2 s without the calls, they added this much in a 256 MB heap, and about the same in a 60 MB one:
+
+| Limit | Other checkpoints | Time in all the calls | Slowest call | Checkpoints that they made |
+|-|-|-:|-:|-:|
+| 100 MB | Every 600 frames | 0.1 ms | 0.01 ms | 0 |
+| 56 MB | Every 600 frames | 120 ms | 11 ms | 0 |
+| 56 MB | None | 0.7 s | 20 ms | 2 |
+| 52 MB | None | 1.1 s | 18 ms | 4 |
+| 50 MB | None | 2.5 s | 18 ms | 13 |
+
+While the objects and the garbage together are within the limit, the call is only a comparison. Otherwise it collects the young objects, and then all of them if that wasn't enough. So it costs a full collection each time that old garbage fills the room under the limit, which happens more and more often as the objects get close. In this game that's 25 to 35 full collections for each checkpoint, where an ordinary checkpoint costs about as much as one. A call that does make a checkpoint takes up to twice as long as an ordinary one.
+
+bench/main.stet gave these times on the busy machine's four cores, beside a million live objects (40 MB):
 
 | | 42 MB heap | 440 MB heap |
 |-|-:|-:|
@@ -137,13 +185,14 @@ Proved, for every size of heap and nursery:
 - **Consoles agree.** Each call gives the ideal heap's answer and makes its change, apart from `OutOfMemory`, the statistics, the checksum and the save. So the same calls give the same roots, numbers, weak reads and notices on every console that has enough memory. A failed call changes nothing that a script can see.
 - **A private collection can't be seen.** `collect`, `collect_young` and the collections inside `allocate` leave the ideal heap as it was. They clear no weak link, deliver no notice, and lose nothing that a script could read.
 - **A checkpoint goes by reachability.** It clears exactly the live objects' weak links to dead ones, which are those that no chain of strong links leads to from a root. Each waiting watch on a dead object gets one notice, with its tag, oldest watch first. No other watch gets one.
+- **A limit goes by the observable objects.** `checkpoint_if_over` makes a checkpoint exactly when they take more than the limit, and then gives an ordinary checkpoint's notices and makes its change. Otherwise it changes nothing that a script can see. It has no failure to return.
 - **Garbage never fills the heap.** An allocation fails exactly when the observable objects and the new one wouldn't fit together, and `collect` leaves just the observable objects.
 - **No bytes crash `load`, or give a broken heap.** It always ends without a panic, unless the machine itself runs out of memory, and all of the above holds in any heap that it returns. Whether bytes are a bad save doesn't depend on the console. Any other save loads exactly when its objects fit, and all of those are observable. The new heap has just the objects, roots and watches that were read from the bytes, and no collections counted.
 - **Roots and watches come back from their numbers.** Numbers are refused exactly when they name a serial that the heap hasn't handed out, and any others give a root or a watch that the rules above cover.
 - **A lobby's `join`** adds one playing console with the next number, or else changes nothing. It leaves the others alone, and fails as out of memory if nobody is playing. It's only tested that the new console has the first playing one's heap and game.
 - **A lobby's `play`** only returns if some console is still playing, and all that are have the same checksum and equal games. Unless it's passing on your frame's own failure, it only fails if the two consoles that it names differ, or if none is left. It's only tested that it runs the frame once on each console, that a console only leaves when it runs out of memory, and that a `Desync` names the right frame.
 
-Those rest on proofs of the code as it ships: narrow and wide objects, weak bits, roots, watches, remembered links, marking and compaction, including the paths that share work among cores. A parallel loop is proved as if its passes ran in order. That several cores give the same result is Stet's guarantee, and is tested here. In case the ideal heap shares a mistake with the code, proofs/laws.stet also proves six short stories in a player's terms.
+Those rest on proofs of the code as it ships: narrow and wide objects, weak bits, roots, watches, remembered links, marking and compaction, including the paths that share work among cores. A parallel loop is proved as if its passes ran in order. That several cores give the same result is Stet's guarantee, and is tested here. In case the ideal heap shares a mistake with the code, proofs/laws.stet also proves eight short stories in a player's terms.
 
 A program that imports the package proves some of this again at its first release, which takes 20 to 40 s on four cores.
 
@@ -151,5 +200,5 @@ Only tested:
 - **The checksum's value.** The marking that it starts with is proved, and so is the digest's taking each word of a batch in order. Turning the marked objects, roots and watches into those words isn't. So it's only tested that consoles get the same checksum, and that a difference changes it. Generated and long random scripts run on heaps of many sizes, and their checksums are compared after every call. They're also compared with a model, which is written apart from the ideal heap and has a plain version of the checksum.
 - **That a loaded heap is the one that was saved.** A save is written from the checksum's words, so it's only tested that consoles save the same bytes, that those load, and that no later call can tell. The random scripts compare their saves with the model's and with the limit on size, and are also run with each save loaded and played on. test/game.stet moves the benchmark's game from 256 MB to 60 MB between two checkpoints.
 - **Which saves are bad.** Every cut and every change to one byte of a small save is refused. So is a forgery that breaks each rule of the format, and thousands of other forgeries are either refused or saved again as the same bytes. Nothing proves how long a refusal takes.
-- **Several cores.** test/cores.sh compares heaps of over a million words with that model, with limits of one to eight cores. Stet only uses idle cores, so a small or busy machine tries fewer. test/large.stet plays a game with a million objects on three consoles and one that joins, and test/game.stet checks that the benchmark's game still has the same checksums and notices.
-- **When the heap collects,** such as that short-lived garbage only needs young collections, and that earlier roots and watches don't slow those down. The times above are measured by hand.
+- **Several cores.** test/cores.sh compares heaps of over a million words with that model, with limits of one to eight cores. Stet only uses idle cores, so a small or busy machine tries fewer. test/large.stet plays a game with a million objects on three consoles and one that joins, and test/game.stet checks that the benchmark's game still has the same checksums and notices. test/limit.stet plays that game by a limit alone, on tight, roomy and loaded heaps.
+- **When the heap collects,** such as that short-lived garbage only needs young collections, that earlier roots and watches don't slow those down, and that a limit only costs a full collection when a young one isn't enough. The times above are measured by hand.
