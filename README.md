@@ -179,17 +179,19 @@ Most objects take only half their size in real memory. One takes its full size o
 The collector's own tables are on top of the size that you give. They take 1.6% of the part of the heap that has been used, and about 4% more during a full collection or a checksum. There's also 1 MB during a large checksum, about 24 bytes for each root and 32 for each waiting watch, and up to 8 bytes for each object and each link in lists of work. The table of roots never shrinks, and each full collection and checksum reads all of it.
 
 ## What's proved and what's tested
-The proofs compare the collector with an **ideal heap**, which has no size and no addresses, and never frees anything. To see what they promise, read ideal/ and the claims in lockstep.stet. They cover calls that return or fail, and only rule out a panic or an endless loop in `load`. Indexes and arithmetic that aren't proved safe are checked at run time.
+The proofs compare the collector with an **ideal heap**, which has no size and no addresses, and never frees anything. To see what they promise, read ideal/ and the claims in lockstep.stet. An object is **observable** if a chain of links, strong or weak, leads to it from a root.
+
+The proofs say what a call does when it returns or fails. Apart from `load`, it's only tested that calls don't panic or run forever. Indexes and arithmetic that aren't proved safe are checked at run time.
 
 Proved, for every size of heap and nursery:
-- **Consoles agree.** Each call gives the ideal heap's answer and makes its change, apart from `OutOfMemory`, the statistics, the checksum and the save. So the same calls give the same roots, numbers, weak reads and notices on every console that has enough memory. A failed call changes nothing that a script can see.
-- **A private collection can't be seen.** `collect`, `collect_young` and the collections inside `allocate` leave the ideal heap as it was. They clear no weak link, deliver no notice, and lose nothing that a script could read.
+- **Consoles agree.** Starting from new heaps, the same calls give the same roots, numbers, weak reads and notices on every console that has enough memory. A failed call on a heap changes nothing that a script can see. It's only tested that their checksums and saves agree, and that a console that joins from a save agrees with the others.
+- **A private collection can't be seen.** `collect`, `collect_young` and the collections inside `allocate` clear no weak link, deliver no notice, and lose or change nothing that a script could read.
 - **A checkpoint goes by reachability.** It clears exactly the live objects' weak links to dead ones, which are those that no chain of strong links leads to from a root. Each waiting watch on a dead object gets one notice, with its tag, oldest watch first. No other watch gets one.
 - **A limit goes by the observable objects.** `checkpoint_if_over` makes a checkpoint exactly when they take more than the limit, and then gives an ordinary checkpoint's notices and makes its change. Otherwise it changes nothing that a script can see. It has no failure to return.
 - **Garbage never fills the heap.** An allocation fails exactly when the observable objects and the new one wouldn't fit together, and `collect` leaves just the observable objects.
-- **No bytes crash `load`, or give a broken heap.** It always ends without a panic, unless the machine itself runs out of memory, and all of the above holds in any heap that it returns. Whether bytes are a bad save doesn't depend on the console. Any other save loads exactly when its objects fit, and all of those are observable. The new heap has just the objects, roots and watches that were read from the bytes, and no collections counted.
-- **Roots and watches come back from their numbers.** Numbers are refused exactly when they name a serial that the heap hasn't handed out, and any others give a root or a watch that the rules above cover.
-- **A lobby's `join`** adds one playing console with the next number, or else changes nothing. It leaves the others alone, and fails as out of memory if nobody is playing. It's only tested that the new console has the first playing one's heap and game.
+- **No bytes crash `load`, or give a broken heap.** It always ends without a panic, unless the machine itself runs out of memory. Any heap that it returns keeps the rules above, and has just the objects, roots and watches that were read from the bytes, with no garbage and no collections counted. Whether bytes are a bad save doesn't depend on the console, and any other save loads exactly when its objects fit. It's only tested that a real save is accepted and read correctly, and that a damaged one is refused.
+- **Roots and watches come back from their numbers.** Each is numbered in the order it was made, and is refused exactly when the heap hasn't given out that number. Made-up numbers can't break the rules above, but may name any root that's held or any watch that's waiting.
+- **A lobby's `join`** adds one playing console with the next number, or else changes nothing. It leaves the others alone, and fails as out of memory if nobody is playing. It's only tested that joining succeeds when there's room, and that the new console has the first playing one's heap and game.
 - **A lobby's `play`** only returns if some console is still playing, and all that are have the same checksum and equal games. Unless it's passing on your frame's own failure, it only fails if the two consoles that it names differ, or if none is left. It's only tested that it runs the frame once on each console, that a console only leaves when it runs out of memory, and that a `Desync` names the right frame.
 
 Those rest on proofs of the code as it ships: narrow and wide objects, weak bits, roots, watches, remembered links, marking and compaction, including the paths that share work among cores. A parallel loop is proved as if its passes ran in order. That several cores give the same result is Stet's guarantee, and is tested here. In case the ideal heap shares a mistake with the code, proofs/laws.stet also proves eight short stories in a player's terms.
