@@ -1,0 +1,86 @@
+// Makes short-lived garbage beside a million live objects, where a full collection takes most of a
+// frame.
+import lockstep { Root, ScriptHeap }
+
+const unit_count = 1_000_000
+const objects_in_frame = 20_000
+const roomy = 440_000_000
+
+// `units` is the table of live objects, which take 40,000,008 bytes with it.
+type World { heap: ScriptHeap, units: Root, memory: Int, most_full_collections: Int = 0 }
+
+fn new_object(edit heap: ScriptHeap) -> Root { heap.allocate(links: 1, numbers: 2) }
+
+fn filled_list(edit heap: ScriptHeap, size: Size) -> Root {
+  list = heap.allocate(links: size)
+  for at in 0..size {
+    item = new_object(edit heap)
+    heap.set_link(list, at, item)
+    heap.release(item)
+  }
+
+  list
+}
+
+fn World.new(memory: Int) -> World {
+  var heap = ScriptHeap.new(memory)
+  units = filled_list(edit heap, unit_count)
+  World { heap, units, memory }
+}
+
+fn World.play<E>(edit self, frames: Int, play_frame: fn(edit ScriptHeap, Int) fails E) {
+  before = @heap.full_collections
+  for frame in 1..=frames {
+    play_frame(edit @heap, frame)
+    count = @heap.full_collections - before
+    if count > @most_full_collections { panic("{frame} frames had {count} full collections") }
+  }
+}
+
+// The game has to end with the same checksum as in a roomy heap.
+fn check<E>(name: Str, memory: Int, most_full_collections: Int, game: fn(edit World) fails E) {
+  Log.line("{name}, in {memory} bytes")
+  var checksums = List<u64>()
+  for size in [memory, roomy] {
+    var world = World { ..World.new(size), most_full_collections }
+    _ = world.heap.checkpoint()
+    game(edit world)
+    checksums.push(world.heap.checksum())
+  }
+
+  if checksums[0] != checksums[1] { panic("a roomy heap has another checksum") }
+}
+
+// What becomes of the link by which a message is handed to a unit.
+type Delivery = emptied | emptied_for_each_unit | left_with_many_roots
+
+fn send_messages(edit world: World, delivery: Delivery) {
+  units = world.units
+  var messages = List.filled_by(10, _ => new_object(edit world.heap))
+  world.play(600, (edit heap, frame) => {
+    for n in 0..objects_in_frame {
+      at = if delivery == :emptied_for_each_unit { frame * objects_in_frame + n } else { 0 }
+      unit = heap.follow(units, at % unit_count) else panic("the table is full")
+      message = new_object(edit heap)
+      heap.set_link(unit, 0, message)
+      if delivery != :left_with_many_roots { heap.set_link(unit, 0, none) }
+      heap.release(unit)
+      heap.release(replace(edit messages[n % 10], message))
+    }
+
+    if delivery == :left_with_many_roots {
+      held = List.filled_by(10_000, at => heap.follow(units, at) else panic("the table is full"))
+      for unit in held { heap.release(unit) }
+    }
+  })
+}
+
+fn check_messages() {
+  for delivery in Delivery.all {
+    check("messages, {delivery.name}", 40_010_000, 2, (edit world) => {
+      send_messages(edit world, delivery)
+    })
+  }
+}
+
+fn main() { check_messages() }
