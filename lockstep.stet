@@ -300,6 +300,7 @@ fn ScriptHeap.collect_young_under(edit self, limit: Limit) {
   marks = @mark_observable(:young)
   free_unmarked(edit @space, edit @roots, edit @watches, marks, :young)
   @young_collections += 1
+  @trim_backlog()
 
   // A few survivors are probably temporaries that happened to be in use, and only a full collection
   // could free them if they became old. So they stay young for as long as looking at them again is
@@ -417,14 +418,23 @@ fn free_unmarked(
   space.compact(marks)
 }
 
+// Spares later young collections the links, roots and watches that lead to no young object.
+fn ScriptHeap.trim_backlog(edit self) {
+  claim @ideal() == (old self).ideal() and @space.places() == (old @space).places()
+
+  @space.trim_backlog()
+  @roots.trim_backlog(@space.young_start)
+  @watches.trim_backlog(@space.young_start)
+}
+
 fn promote(edit space: Space, edit roots: Roots, edit watches: Watches) {
   proved require roots.point_into(space.places()) and watches.point_into(space.places())
   claim roots.point_into(space.places()) and roots.know_young(space.young_start)
   claim watches.point_into(space.places()) and watches.know_young(space.young_start)
 
   space.promote()
-  roots.promote()
-  watches.promote()
+  roots.trim_backlog(space.young_start)
+  watches.trim_backlog(space.young_start)
 }
 
 fn ScriptHeap.finish_full_collection(edit self, marks: Marks, kept: ProofOnly<IdSet>) {

@@ -44,7 +44,8 @@ pub type Roots {
   // The chain of vacant entries starts with the one that was released last, and ends at
   // `entries.size`.
   first_vacant: Int = 0,
-  // The entries that have been filled since the last promotion. No other can hold a young object.
+  // The entries that have been filled since the last trim, or held a young object then. No other
+  // can hold one.
   recent: List<u32> = [],
   last_serial: Int = 0,
   pub readonly holds: ProofOnly<Holds> = proof_only(Holds {}),
@@ -234,14 +235,17 @@ pub fn Roots.relocate(edit self, marks: Marks, scope: Scope, places: ProofOnly<P
 
 pub fn Roots.backlog(self) -> Int { @recent.size }
 
-// Notes that no object is young now.
-pub fn Roots.promote(edit self) {
+// Leaves only the entries that hold a young object as recent.
+pub fn Roots.trim_backlog(edit self, young_start: Address) {
   claim @entries.size == old @entries.size
+  claim if (old self).know_young(young_start) { @know_young(young_start) }
   claim every index, entry in @entries { entry.object() == (old @entries)[index].object() }
 
-  for index in @recent { @entries[index].is_recent = false }
+  for index in @recent {
+    @entries[index].is_recent = @entries[index].object() >= young_start
+  }
 
-  @recent.clear()
+  @recent.retain(index => @entries[index].is_recent)
 }
 
 // Calls `visit` with each word of the table, as it would be after `relocate`.

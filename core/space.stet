@@ -293,7 +293,12 @@ fn Space.remember(edit self, slot: Address) {
   }
 
   @remembered.push(slot)
-  if @remembered.size < @tidy_size { return }
+  if @remembered.size >= @tidy_size { @tidy() }
+}
+
+fn Space.tidy(edit self) {
+  claim every slot: Address { @remembered.has(slot) == (old @remembered).has(slot) }
+
   @remembered.sort_by_int(at => at)
   @remembered.dedup()
   @tidy_size = max(2 * @remembered.size, smallest_tidy_size)
@@ -339,6 +344,13 @@ pub fn Space.offer_to(self, edit tracer: Tracer) {
 
 // How many words the next collection of the young objects will look at, if it comes now.
 pub fn Space.backlog(self) -> Int { Int(@top) - @young_start + @remembered.size }
+
+// Forgets the links that no longer lead to a young object. Repeats are only worth sorting out once
+// they could outweigh the young objects.
+pub fn Space.trim_backlog(edit self) {
+  @remembered.retain(slot => @words.low[slot] >= @young_start)
+  if @remembered.size > @top - @young_start { @tidy() }
+}
 
 // Makes all the young objects old.
 pub fn Space.promote(edit self) { @restart_young(@top) }
@@ -401,7 +413,7 @@ pub fn Space.compact(edit self, marks: Marks) {
 }
 
 // Every link is read before any is written, so one that's listed twice only moves once.
-fn relink_remembered(edit words: Words, remembered: [Address], marks: Marks) {
+simd fn relink_remembered(edit words: Words, remembered: [Address], marks: Marks) {
   proved require marks.is_planned()
   claim every word: Address {
     low = (old words).low_at(word)

@@ -35,7 +35,7 @@ pub type Watches {
   tracked: List<Size> = [],
   canceled: Int = 0,
   last_serial: Int = 0,
-  // The last serial at the last promotion. Only a later watch can be on a young object.
+  // Only a watch with a later serial than this can be on a young object.
   promoted_serial: Int = 0,
   pub readonly requests: ProofOnly<Requests> = proof_only(Requests {}),
 }
@@ -237,8 +237,20 @@ fn Watches.first_recent(self) -> Int {
 
 pub fn Watches.backlog(self) -> Int { @tracked.size - @first_recent() }
 
-// Notes that no object is young now.
-pub fn Watches.promote(edit self) { @promoted_serial = @last_serial }
+// Makes the first watch on a young object the first recent one.
+pub fn Watches.trim_backlog(edit self, young_start: Address) {
+  claim if young_start > 0 and (old self).know_young(young_start) { @know_young(young_start) }
+
+  for step in @first_recent()..@tracked.size {
+    entry = @entries[@tracked[step]]
+    if entry.target >= young_start {
+      @promoted_serial = entry.serial - 1
+      return
+    }
+  }
+
+  @promoted_serial = @last_serial
+}
 
 // Removes the watches whose objects have been freed, and returns their notices, oldest watch first.
 pub fn Watches.take_notices(edit self, alive: ProofOnly<IdSet>) -> List<Notice> {
