@@ -11,6 +11,7 @@ import ./core/digest { Digest }
 import ./core/graph { Graph }
 import ./core/layout { Shape, first_address, nowhere }
 import ./core/marks { Marks, Scope, unmarked_objects_go }
+import ./core/pace { Pace, default_nursery_words }
 import ./core/places { addresses_are_found }
 import ./core/roots { Roots, ticket_of }
 import ./core/saved/row
@@ -50,16 +51,14 @@ OutOfMemory is Shown {
   fn text(self) -> Text { "the script heap is out of memory" }
 }
 
-// Small enough to stay in a processor's cache.
-pub const default_nursery = 512 * 1024
+// This is 512 KB.
+pub const default_nursery = default_nursery_words * word_bytes
 
 pub type ScriptHeap {
   space: Space,
   roots: Roots,
   watches: Watches,
-  nursery_words: Size,
-  // If collecting the young objects leaves less than this free, the old ones are collected too.
-  low_words: Size = 0,
+  pace: Pace,
   // These differ between consoles, so a script must never see them.
   pub readonly young_collections: Int = 0,
   pub readonly full_collections: Int = 0,
@@ -85,15 +84,9 @@ spec fn ScriptHeap.capacity(self) -> Int { @space.words.low.size - first_address
 pub fn ScriptHeap.new(memory: Memory, nursery: Memory = default_nursery) -> ScriptHeap {
   claim result.ideal() == IdealHeap {} and result.capacity() == memory / word_bytes
 
-  var heap = ScriptHeap {
-    space: Space.new(memory / word_bytes),
-    roots: Roots.new(),
-    watches: Watches.new(),
-    nursery_words: nursery / word_bytes,
-  }
-
-  heap.reset_low_words()
-  heap
+  space = Space.new(memory / word_bytes)
+  pace = Pace.new(nursery / word_bytes, space.free_words())
+  ScriptHeap { space, roots: Roots.new(), watches: Watches.new(), pace }
 }
 
 // Makes an object whose links are empty and whose numbers are 0. It collects first if it has to.
@@ -122,16 +115,10 @@ fn ScriptHeap.make_room(edit self, size: Int) {
     size <= @space.ready_words()
   }
 
-  if @space.top > @space.young_start { @collect_young() }
-  if @space.free_words() < max(size, @low_words) { @collect() }
+  if @space.top > @space.young_start { @free_young_garbage(Int.max_value()) }
+  if @space.free_words() < max(size, @pace.low_words) { @collect() }
   if @space.free_words() < size { fail OutOfMemory {} }
-  @space.prepare(min(size + @nursery_words, @space.free_words()))
-}
-
-// A heap that's nearly full of live objects waits until half of its spare room has gone, or it
-// would be collected in full every time.
-fn ScriptHeap.reset_low_words(edit self) {
-  @low_words = min(@nursery_words, @space.free_words() / 2)
+  @space.prepare(min(size + @pace.window_words(), @space.free_words()))
 }
 
 // Gives up a root. Each one that a call returns has to be released, or its object never dies.
@@ -290,24 +277,24 @@ pub fn ScriptHeap.collect_young(edit self) {
   claim @ideal() == (old self).ideal()
   claim Space.clear_weak_links never called and Watches.take_notices never called
 
-  @collect_young_under(Int.max_value())
+  @free_young_garbage(Int.max_value())
 }
 
 // `limit` bounds the spare room, as the heap's size does.
-fn ScriptHeap.collect_young_under(edit self, limit: Limit) {
+fn ScriptHeap.spare_words(self, limit: Limit) -> Size {
+  min(@space.free_words(), max(limit / word_bytes - @space.used_words(), 0))
+}
+
+fn ScriptHeap.free_young_garbage(edit self, limit: Limit) {
   claim @ideal() == (old self).ideal()
 
   marks = @mark_observable(:young)
   free_unmarked(edit @space, edit @roots, edit @watches, marks, :young)
   @young_collections += 1
-  @trim_backlog()
 
-  // A few survivors are probably temporaries that happened to be in use, and only a full collection
-  // could free them if they became old. So they stay young for as long as looking at them again is
-  // cheap beside the allocation that comes in between.
+  @trim_backlog()
   backlog = @space.backlog() + @roots.backlog() + @watches.backlog()
-  spare_words = min(@space.free_words(), limit / word_bytes - @space.used_words())
-  if backlog > min(@nursery_words, spare_words) / 8 {
+  if @pace.should_promote(backlog, @spare_words(limit)) {
     promote(edit @space, edit @roots, edit @watches)
   }
 }
@@ -353,7 +340,7 @@ pub fn ScriptHeap.checkpoint_if_over(edit self, limit: Limit) -> List<Notice>? {
 
   // Garbage differs between consoles, so it must never be what tips a heap over the limit. It's
   // only freed if it might be, and the young garbage goes first, since that's cheap.
-  if @used_bytes() > limit { @collect_young_under(limit) }
+  if @used_bytes() > limit { @free_young_garbage(limit) }
   if @used_bytes() > limit { @collect() }
   proof nothing_observable_is_missing(self)
   if @used_bytes() > limit { @checkpoint() } else { none }
@@ -394,7 +381,7 @@ fn ScriptHeap.mark_alive(self) -> Marks {
   marks
 }
 
-// This and `promote` take the heap's parts, which only agree again once all three have changed.
+// This takes the heap's parts, which only agree again once all three have changed.
 fn free_unmarked(
   edit space: Space,
   edit roots: Roots,
@@ -447,7 +434,7 @@ fn ScriptHeap.finish_full_collection(edit self, marks: Marks, kept: ProofOnly<Id
   proof survivors_are_kept(@space, marks, kept)
   free_unmarked(edit @space, edit @roots, edit @watches, marks, :full)
   promote(edit @space, edit @roots, edit @watches)
-  @reset_low_words()
+  @pace.reset_low_words(@space.free_words())
 }
 
 // A hash of all that a script could observe: the roots, the objects that any links lead to from
@@ -515,8 +502,8 @@ pub fn ScriptHeap.load(bytes: [u8], memory: Memory, nursery: Memory = default_nu
   space = Space.load(save.objects, memory / word_bytes)
   roots = Roots.load(save.roots, space.words.places)
   watches = Watches.load(save.watches, space.words.places)
-  var heap = ScriptHeap { space, roots, watches, nursery_words: nursery / word_bytes }
-  heap.reset_low_words()
+  pace = Pace.new(nursery / word_bytes, space.free_words())
+  heap = ScriptHeap { space, roots, watches, pace }
   proof nothing_loaded_is_garbage(heap, save)
   heap
 }
