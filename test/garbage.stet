@@ -83,4 +83,57 @@ fn check_messages() {
   }
 }
 
-fn main() { check_messages() }
+// What a queue's first events are held across.
+type Start = checkpoint | collection | load
+
+// `length` events are held between one's being added and the next.
+data Queue {
+  length: Size,
+  start: Start = :checkpoint,
+  frames: Int = 600,
+  limit: Int = Int.max_value(),
+  checkpoint_every: Int = Int.max_value(),
+}
+
+fn run_queue(edit world: World, queue: Queue) {
+  var events = List.filled_by(queue.length, _ => new_object(edit world.heap))
+  for at in 1..queue.length { world.heap.set_link(events[at - 1], 0, events[at]) }
+  match queue.start {
+    :checkpoint => _ = world.heap.checkpoint()
+    :collection => world.heap.collect()
+    :load => world.heap = ScriptHeap.load(world.heap.save(), world.memory)
+  }
+
+  var last = events[queue.length - 1]
+  world.play(queue.frames, (edit heap, frame) => {
+    for n in 0..objects_in_frame {
+      event = new_object(edit heap)
+      heap.set_link(last, 0, event)
+      heap.release(replace(edit events[n % queue.length], event))
+      last = event
+    }
+
+    if heap.checkpoint_if_over(queue.limit) is not none { panic("the queue passed its limit") }
+    if frame % queue.checkpoint_every == 0 { _ = heap.checkpoint() }
+  })
+}
+
+fn check_queue(memory: Int, most_full_collections: Int, queue: Queue) {
+  check("{queue}", memory, most_full_collections, (edit world) => run_queue(edit world, queue))
+}
+
+fn check_queues() {
+  for length in [1, 100] {
+    for start in Start.all {
+      for memory in [42_000_000, 40_010_000] { check_queue(memory, 5, Queue { length, start }) }
+    }
+
+    check_queue(256_000_000, 5, Queue { length, limit: 50_000_000 })
+    check_queue(42_000_000, 30, Queue { length, frames: 3600, checkpoint_every: 600 })
+  }
+}
+
+fn main() {
+  check_messages()
+  check_queues()
+}
