@@ -133,7 +133,19 @@ fn check_queues() {
   }
 }
 
+// Each heap has 21 times a list's size to spare.
+fn check_lists() {
+  for (size, memory) in [(5000, 44_200_176), (2000, 41_680_176)] {
+    check("lists of {size}", memory, 5, (edit world) => {
+      world.play(3600, (edit heap, _) => {
+        for _ in 0..objects_in_frame / size { heap.release(filled_list(edit heap, size)) }
+      })
+    })
+  }
+}
+
 fn main() {
   check_messages()
   check_queues()
+  check_lists()
 }
