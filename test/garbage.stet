@@ -1,6 +1,8 @@
 // Makes short-lived garbage beside a million live objects, where a full collection takes most of a
 // frame.
 import lockstep { Root, ScriptHeap }
+import random
+import ../tests/temporaries { FrameEnd, Plan, Upset, Use, full_collections_in }
 
 const unit_count = 1_000_000
 const objects_in_frame = 20_000
@@ -144,8 +146,27 @@ fn check_lists() {
   }
 }
 
+// The rule is the same for temporaries that outlast the nursery several times over.
+fn check_drawn_games() {
+  var rng = random.new(1)
+  for _ in 0..16 {
+    plan = Plan {
+      uses: Use.all.filter(_ => rng.below(3) == 0),
+      lifetime: rng.between(2000, 50_000),
+      is_in_batches: rng.below(2) == 0,
+      room: 20,
+      frame_end: FrameEnd.all[rng.below(FrameEnd.all.size)],
+      upsets: [Upset.all[rng.below(Upset.all.size)]],
+    }
+
+    counts = full_collections_in(plan)
+    if counts.any(count => count > 2) { panic("{plan} had {counts} full collections") }
+  }
+}
+
 fn main() {
   check_messages()
   check_queues()
   check_lists()
+  check_drawn_games()
 }

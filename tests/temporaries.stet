@@ -1,5 +1,5 @@
 // A game whose garbage is all short-lived, in as many ways as a script can use a temporary.
-import lockstep { Root, ScriptHeap }
+import lockstep { Root, ScriptHeap, default_nursery }
 
 // What the game does with each temporary, besides holding it for a while.
 pub type Use =
@@ -18,6 +18,9 @@ pub type Use =
   | visits_world
   | watches_world
 
+// What a game may have after its first temporaries are made, and again later.
+pub type Upset = checkpoint | collection | load
+
 pub type FrameEnd = nothing | young_collection | limit
 
 pub data Plan {
@@ -28,7 +31,9 @@ pub data Plan {
   is_in_batches: Bool,
   // The spare room is this many times what's allocated in a temporary's life.
   room: Size,
+  nursery: Int = default_nursery,
   frame_end: FrameEnd,
+  upsets: List<Upset> = [],
 }
 
 const object_bytes = 32
@@ -72,28 +77,39 @@ fn Game.hand(edit self, object: Root, index: Int) {
   @heap.set_link(@world, index, none)
 }
 
-// Fills the spare room several times, and returns how many full collections that took.
-pub fn full_collections_in(plan: Plan) -> Int {
+// Fills the spare room several times, at the start and after each upset. Returns how many full
+// collections each of those parts had.
+pub fn full_collections_in(plan: Plan) -> List<Int> {
   links = world_links + 1 + plan.lifetime
   spare = plan.room * (plan.lifetime + 1) * object_bytes
   limit = 8 * (1 + links) + spare
   memory = if plan.frame_end == :limit { 4 * limit } else { limit }
-  var heap = ScriptHeap.new(memory)
+  var heap = ScriptHeap.new(memory, plan.nursery)
   world = heap.allocate(links)
   _ = heap.checkpoint()
 
-  var game = Game { plan, heap, world }
+  var game = Game { plan, heap, world }, counts = List<Int>()
+  for part in 0..=plan.upsets.size {
+    before = game.heap.full_collections
 
-  // A temporary lasts through at most four frames' ends.
-  frame_size = plan.lifetime / 4 + 1
-  for _ in 0..8 * spare / object_bytes / frame_size {
-    for _ in 0..frame_size { game.make_one() }
-    match plan.frame_end {
-      :nothing => {}
-      :young_collection => game.heap.collect_young()
-      :limit => _ = game.heap.checkpoint_if_over(limit)
+    // A temporary lasts through at most four frames' ends.
+    frame_size = plan.lifetime / 4 + 1
+    for _ in 0..8 * spare / object_bytes / frame_size {
+      for _ in 0..frame_size { game.make_one() }
+      match plan.frame_end {
+        :nothing => {}
+        :young_collection => game.heap.collect_young()
+        :limit => _ = game.heap.checkpoint_if_over(limit)
+      }
+    }
+
+    counts.push(game.heap.full_collections - before)
+    match plan.upsets.get(part) else break {
+      :checkpoint => _ = game.heap.checkpoint()
+      :collection => game.heap.collect()
+      :load => game.heap = ScriptHeap.load(game.heap.save(), memory, plan.nursery)
     }
   }
 
-  game.heap.full_collections
+  counts
 }
