@@ -116,7 +116,7 @@ fn ScriptHeap.make_room(edit self, size: Int) {
   }
 
   if @space.top > @space.young_start { @free_young_garbage(Int.max_value()) }
-  if @space.free_words() < max(size, @pace.low_words) { @collect() }
+  if @space.free_words() < max(size, @pace.low_words) { @free_old_garbage() }
   if @space.free_words() < size { fail OutOfMemory {} }
   @space.prepare(min(size + @pace.window_words(), @space.free_words()))
 }
@@ -289,20 +289,34 @@ fn ScriptHeap.free_young_garbage(edit self, limit: Limit) {
   claim @ideal() == (old self).ideal()
 
   marks = @mark_observable(:young)
-  free_unmarked(edit @space, edit @roots, edit @watches, marks, :young)
+  @free_unmarked(marks, :young)
   @young_collections += 1
 
   @trim_backlog()
   backlog = @space.backlog() + @roots.backlog() + @watches.backlog()
-  if @pace.should_promote(backlog, @spare_words(limit)) {
-    promote(edit @space, edit @roots, edit @watches)
-  }
+  if @pace.should_promote(backlog, @spare_words(limit)) { @promote() }
 }
 
 // Frees every object that no script could observe again. A console may call this whenever it likes.
 pub fn ScriptHeap.collect(edit self) {
   claim @ideal() == (old self).ideal() and @space.used_words() == @ideal().needed_words()
   claim Space.clear_weak_links never called and Watches.take_notices never called
+
+  @free_all_garbage()
+  @promote()
+}
+
+// The full collection for when old objects have filled the heap, or the room under a limit. It
+// leaves the young ones young. If it made a temporary old, then once that had died it would keep
+// all that it led to, which for a queue is every later event, and cause the next such collection.
+fn ScriptHeap.free_old_garbage(edit self) {
+  claim @ideal() == (old self).ideal() and @space.used_words() == @ideal().needed_words()
+
+  @free_all_garbage()
+}
+
+fn ScriptHeap.free_all_garbage(edit self) {
+  claim @ideal() == (old self).ideal() and @space.used_words() == @ideal().needed_words()
 
   @finish_full_collection(@mark_observable(:full), proof_only(@ideal().observable()))
   proof words_add_up(@space, @ideal().observable())
@@ -322,6 +336,7 @@ pub fn ScriptHeap.checkpoint(edit self) -> List<Notice> {
   marks = @mark_alive()
   @space.clear_weak_links(marks, alive)
   @finish_full_collection(marks, alive)
+  @promote()
   @watches.take_notices(alive)
 }
 
@@ -341,7 +356,7 @@ pub fn ScriptHeap.checkpoint_if_over(edit self, limit: Limit) -> List<Notice>? {
   // Garbage differs between consoles, so it must never be what tips a heap over the limit. It's
   // only freed if it might be, and the young garbage goes first, since that's cheap.
   if @used_bytes() > limit { @free_young_garbage(limit) }
-  if @used_bytes() > limit { @collect() }
+  if @used_bytes() > limit { @free_old_garbage() }
   proof nothing_observable_is_missing(self)
   if @used_bytes() > limit { @checkpoint() } else { none }
 }
@@ -381,28 +396,17 @@ fn ScriptHeap.mark_alive(self) -> Marks {
   marks
 }
 
-// This takes the heap's parts, which only agree again once all three have changed.
-fn free_unmarked(
-  edit space: Space,
-  edit roots: Roots,
-  edit watches: Watches,
-  marks: Marks,
-  scope: Scope,
-) {
-  spec knew_young = (old roots).know_young(marks.start) and (old watches).know_young(marks.start)
+fn ScriptHeap.free_unmarked(edit self, marks: Marks, scope: Scope) {
+  proved require @space.is_closed(marks, true) and @roots.are_marked(marks)
+  proved require marks.start == @space.start_of(scope)
+  claim @ideal() == (old self).ideal() and @space.places() == marks.moved((old @space).places())
 
-  proved require space.is_closed(marks, true) and roots.are_marked(marks)
-  proved require roots.point_into(space.places()) and watches.point_into(space.places())
-  proved require scope == :full or knew_young
-  claim space.places() == marks.moved((old space).places()) and space.young_start == marks.start
-  claim roots.point_into(space.places()) and watches.point_into(space.places())
-  claim if knew_young {
-    roots.know_young(marks.start) and watches.know_young(marks.start)
-  }
+  @roots.relocate(marks, scope, @space.words.places)
+  @watches.relocate(marks, scope, @space.words.places)
+  @space.compact(marks)
 
-  roots.relocate(marks, scope, space.words.places)
-  watches.relocate(marks, scope, space.words.places)
-  space.compact(marks)
+  // Otherwise the next allocation would find no room ready, and look at the same survivors again.
+  @space.prepare(min(@pace.window_words(), @space.free_words()))
 }
 
 // Spares later young collections the links, roots and watches that lead to no young object.
@@ -414,14 +418,12 @@ fn ScriptHeap.trim_backlog(edit self) {
   @watches.trim_backlog(@space.young_start)
 }
 
-fn promote(edit space: Space, edit roots: Roots, edit watches: Watches) {
-  proved require roots.point_into(space.places()) and watches.point_into(space.places())
-  claim roots.point_into(space.places()) and roots.know_young(space.young_start)
-  claim watches.point_into(space.places()) and watches.know_young(space.young_start)
+// Makes all the young objects old.
+fn ScriptHeap.promote(edit self) {
+  claim @ideal() == (old self).ideal() and @space.places() == (old @space).places()
 
-  space.promote()
-  roots.trim_backlog(space.young_start)
-  watches.trim_backlog(space.young_start)
+  @space.promote()
+  @trim_backlog()
 }
 
 fn ScriptHeap.finish_full_collection(edit self, marks: Marks, kept: ProofOnly<IdSet>) {
@@ -432,8 +434,7 @@ fn ScriptHeap.finish_full_collection(edit self, marks: Marks, kept: ProofOnly<Id
   claim @ideal() == (old self).ideal() and @space.holds_just(kept)
 
   proof survivors_are_kept(@space, marks, kept)
-  free_unmarked(edit @space, edit @roots, edit @watches, marks, :full)
-  promote(edit @space, edit @roots, edit @watches)
+  @free_unmarked(marks, :full)
   @pace.reset_low_words(@space.free_words())
 }
 

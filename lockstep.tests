@@ -78,3 +78,27 @@ test "old garbage costs a full collection each time that it fills the room under
 
   expect heap.full_collections == 10
 }
+
+test "a full collection that the heap needs leaves young objects young, with their links" {
+  var heap = ScriptHeap.new(1000)
+  (garbage, holder) = (heap.allocate(links: 100), heap.allocate(links: 1))
+  heap.collect()
+  young = heap.allocate()
+  for object in [garbage, holder] { heap.set_link(object, 0, young) }
+  for object in [garbage, young] { heap.release(object) }
+  heap.free_old_garbage()
+
+  heap.collect_young()
+  expect heap.used_bytes() == 24
+  heap.set_link(holder, 0, none)
+  heap.collect_young()
+  expect heap.used_bytes() == 16
+}
+
+test "a young collection that's asked for isn't repeated by the next allocation" {
+  var heap = ScriptHeap.new(1 << 20)
+  _ = heap.allocate()
+  heap.collect_young()
+  _ = heap.allocate()
+  expect heap.young_collections == 1
+}

@@ -5,7 +5,7 @@
 import ../ideal/holds { Hold, Holds, Ticket }
 import ./graph { Graph }
 import ./layout { Address, nowhere }
-import ./marks { Marks, Scope, old_objects_stay, source_undoes_rank }
+import ./marks { Marks, Scope, old_objects_stay, order_is_kept, source_undoes_rank }
 import ./places { Places }
 import ./saved/tables { SavedRoots }
 import ./tracer { Tracer }
@@ -208,7 +208,9 @@ pub fn Roots.relocate(edit self, marks: Marks, scope: Scope, places: ProofOnly<P
   proved require marks.is_finished(places) and @point_into(places) and @are_marked(marks)
   proved require scope == :full or @know_young(marks.start)
   claim @point_into(marks.moved(places))
-  claim if (old self).know_young(marks.start) { @know_young(marks.start) }
+  claim every start: Address {
+    if start > 0 and (old self).know_young(start) { @know_young(marks.rank(start)) }
+  }
 
   proof old_objects_stay(marks, places)
   if scope == :full {
@@ -231,6 +233,7 @@ pub fn Roots.relocate(edit self, marks: Marks, scope: Scope, places: ProofOnly<P
   }
 
   proof source_undoes_rank(marks)
+  proof order_is_kept(marks)
 }
 
 pub fn Roots.backlog(self) -> Int { @recent.size }

@@ -6,7 +6,10 @@
 import ../ideal/objects { IdSet, Link, Objects }
 import ./graph { Graph }
 import ./layout { Address, Shape, first_address, nowhere }
-import ./marks { Marks, Scope, early_words_stay, old_objects_stay, source_undoes_rank }
+import ./marks {
+  Marks, Scope, early_words_stay, edges_stay_edges, old_objects_stay, order_is_kept,
+  source_undoes_rank,
+}
 import ./places { Places, addresses_are_found, earlier_objects_differ, freed_id, words_of_object }
 import ./saved/objects as saved_objects { SavedObjects }
 import ./tracer { Tracer }
@@ -304,15 +307,6 @@ fn Space.tidy(edit self) {
   @tidy_size = max(2 * @remembered.size, smallest_tidy_size)
 }
 
-// Makes all the objects young, or none of them. Either way, no link has to be remembered.
-fn Space.restart_young(edit self, start: Address) {
-  proved require start == first_address or start == @top
-
-  @young_start = start
-  @remembered.clear()
-  @tidy_size = smallest_tidy_size
-}
-
 pub fn Space.start_of(self, scope: Scope) -> Address {
   if scope == :full { first_address } else { @young_start }
 }
@@ -353,7 +347,11 @@ pub fn Space.trim_backlog(edit self) {
 }
 
 // Makes all the young objects old.
-pub fn Space.promote(edit self) { @restart_young(@top) }
+pub fn Space.promote(edit self) {
+  @young_start = @top
+  @remembered.clear()
+  @tidy_size = smallest_tidy_size
+}
 
 // No link of a marked object leads to an unmarked one, unless it's weak and those aren't followed.
 pub spec fn Space.is_closed(self, marks: Marks, follows_weak: Bool) -> Bool {
@@ -394,22 +392,46 @@ pub fn Space.clear_weak_links(edit self, marks: Marks, alive: ProofOnly<IdSet>) 
   proof dead_links_are_cleared(old self, @words, @weak, marks, alive)
 }
 
-// Frees the words that aren't marked, by sliding the marked objects down over them.
+// Frees the words that aren't marked, by sliding the marked objects down over them. Each keeps its
+// generation.
 pub fn Space.compact(edit self, marks: Marks) {
   proved require @is_closed(marks, true)
-  claim @places() == marks.moved((old self).places()) and @young_start == marks.start
+  claim @places() == marks.moved((old self).places())
+    and @young_start == marks.rank(old @young_start)
 
-  if marks.covers_whole_heap() { @restart_young(first_address) }
   spec before = self
-  relink_remembered(edit @words, @remembered, marks)
+  if marks.covers_whole_heap() {
+    move_remembered(edit @remembered, marks)
+  } else {
+    relink_remembered(edit @words, @remembered, marks)
+  }
+
   spec relinked = @words
   proof old_links_are_updated(before, relinked, marks)
   @weak.relocate(marks)
 
   @words.compact(marks)
   proof survivors_are_intact(before, relinked, @words, @weak, marks)
+  proof young_links_are_followed(before, @words, @remembered, marks)
+  @young_start = marks.destination(@young_start)
   @top = marks.destination(marks.end)
   @limit = @top
+}
+
+// Follows the links that move, and forgets those that are freed.
+fn move_remembered(edit remembered: List<Address>, marks: Marks) {
+  proved require marks.is_planned()
+  claim are_survivors(remembered, old remembered, marks)
+
+  remembered.retain(slot => marks.has(slot))
+  spec kept = remembered
+  for at in 0..remembered.size {
+    invariant every other, slot in remembered {
+      slot == if other < at { marks.rank(kept[other]) } else { kept[other] }
+    }
+
+    remembered[at] = marks.destination(remembered[at])
+  }
 }
 
 // Every link is read before any is written, so one that's listed twice only moves once.

@@ -5,7 +5,9 @@
 import ../ideal/objects { IdSet }
 import ../ideal/requests { Requests }
 import ./layout { Address, nowhere }
-import ./marks { Marks, Scope, old_objects_stay, source_undoes_rank, unmarked_objects_go }
+import ./marks {
+  Marks, Scope, old_objects_stay, order_is_kept, source_undoes_rank, unmarked_objects_go,
+}
 import ./places { Places, freed_id }
 import ./saved/tables { SavedWatches }
 
@@ -193,7 +195,9 @@ pub fn Watches.relocate(edit self, marks: Marks, scope: Scope, places: ProofOnly
   proved require marks.is_finished(places) and @point_into(places)
   proved require scope == :full or @know_young(marks.start)
   claim @point_into(marks.moved(places))
-  claim if (old self).know_young(marks.start) { @know_young(marks.start) }
+  claim every start: Address {
+    if start > 0 and (old self).know_young(start) { @know_young(marks.rank(start)) }
+  }
 
   // Nothing but the targets changes, so no watch is lost, delivered or moved in the order.
   claim @entries.size == old @entries.size
@@ -227,6 +231,7 @@ pub fn Watches.relocate(edit self, marks: Marks, scope: Scope, places: ProofOnly
   }
 
   proof source_undoes_rank(marks)
+  proof order_is_kept(marks)
   proof unmarked_objects_go(marks, places)
 }
 

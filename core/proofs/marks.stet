@@ -111,6 +111,18 @@ pub proof fn old_objects_stay(marks: Marks, places: Places) {
   source_undoes_rank(marks)
 }
 
+// An address that's between two objects is still between two once they've moved.
+pub proof fn edges_stay_edges(marks: Marks, places: Places, edge: Int) {
+  require marks.is_finished(places), 0 <= edge <= marks.end, places.object_of(edge) == edge
+  claim marks.moved(places).object_of(marks.rank(edge)) == marks.rank(edge)
+
+  order_is_kept(marks)
+  if marks.rank(edge) < marks.rank(marks.end) {
+    next = marks.source(marks.rank(edge))
+    object_moves_whole(marks, places, next, places.object_of(next))
+  }
+}
+
 pub proof fn unmarked_objects_go(marks: Marks, places: Places) {
   require marks.is_finished(places)
   claim every id in 0..places.next_id {

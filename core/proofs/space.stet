@@ -92,10 +92,12 @@ spec fn Space.has_old_links_updated(self, words: Words, marks: Marks) -> Bool {
 }
 
 proof fn old_links_are_updated(before: Space, words: Words, marks: Marks) {
-  require marks.start == before.young_start, words.has_only_new_lows(before.words)
+  require marks.start == first_address or marks.start == before.young_start
+  require words.has_only_new_lows(before.words)
   require every word: Address {
     low = before.words.low_at(word)
-    words.low_at(word) == if before.remembered.has(word) { marks.rank(low) } else { low }
+    words.low_at(word)
+      == if word < marks.start and before.remembered.has(word) { marks.rank(low) } else { low }
   }
 
   claim before.has_old_links_updated(words, marks)
@@ -110,7 +112,7 @@ proof fn survivors_are_intact(
   weak: WeakLinks,
   marks: Marks,
 ) {
-  require before.is_closed(marks, true), marks.start == before.young_start
+  require before.is_closed(marks, true)
   require before.has_old_links_updated(relinked, marks),
     words.places == marks.moved(before.places())
   require every word in 0..words.places.top() {
@@ -126,8 +128,7 @@ proof fn survivors_are_intact(
   }
 
   claim has_sound_links(words, weak) and holds_objects(words, weak, before.objects)
-  claim remembers_young_links(words, before.young_start, before.remembered)
-  claim marks.start <= words.places.top() and words.places.object_of(marks.start) == marks.start
+  claim before.has_links_moved(words, marks)
 
   source_undoes_rank(marks)
   prove every word: Int {
@@ -140,6 +141,52 @@ proof fn survivors_are_intact(
   }
 
   old_objects_stay(marks, before.places())
+}
+
+// `words` is this memory after a compaction, in which each link leads to its target's new place.
+spec fn Space.has_links_moved(self, words: Words, marks: Marks) -> Bool {
+  words.places == marks.moved(@places()) and every word: Int {
+    if words.places.is_link(word) {
+      words.low_at(word) == marks.rank(@words.low_at(marks.source(word)))
+    }
+  }
+}
+
+// `moved` has the new places of just those slots that are marked.
+spec fn are_survivors(moved: [Address], slots: [Address], marks: Marks) -> Bool {
+  (every place in moved {
+    any slot in slots { marks.is_marked(slot) and marks.rank(slot) == place }
+  })
+    and every slot in slots {
+      if marks.is_marked(slot) {
+        any place in moved { marks.rank(slot) == place }
+      }
+    }
+}
+
+proof fn young_links_are_followed(
+  before: Space,
+  words: Words,
+  remembered: [Address],
+  marks: Marks,
+) {
+  spec young_start = marks.rank(before.young_start)
+
+  require before.is_closed(marks, true), before.has_links_moved(words, marks)
+  require if marks.covers_whole_heap() {
+    are_survivors(remembered, before.remembered, marks)
+  } else {
+    remembered == before.remembered
+  }
+
+  claim remembers_young_links(words, young_start, remembered)
+  claim first_address <= young_start <= words.places.top()
+    and words.places.object_of(young_start) == young_start
+
+  order_is_kept(marks)
+  source_undoes_rank(marks)
+  old_objects_stay(marks, before.places())
+  edges_stay_edges(marks, before.places(), before.young_start)
 }
 
 pub proof fn link_is_ideal(space: Space, slot: Int) {
