@@ -9,7 +9,7 @@ pub module
 
 import ./core/digest { Digest }
 import ./core/graph { Graph }
-import ./core/layout { Shape, first_address, nowhere }
+import ./core/layout { Address, Shape, first_address, nowhere }
 import ./core/marks { Marks, Scope, unmarked_objects_go }
 import ./core/pace { Pace, default_nursery_words }
 import ./core/places { addresses_are_found }
@@ -116,7 +116,7 @@ fn ScriptHeap.make_room(edit self, size: Int) {
   }
 
   if @space.top > @space.young_start { @free_young_garbage(Int.max_value()) }
-  if @space.free_words() < max(size, @pace.low_words) { @free_old_garbage() }
+  if @space.free_words() < max(size, @pace.low_words) { @free_old_garbage(Int.max_value()) }
   if @space.free_words() < size { fail OutOfMemory {} }
   @space.prepare(min(size + @pace.window_words(), @space.free_words()))
 }
@@ -294,7 +294,7 @@ fn ScriptHeap.free_young_garbage(edit self, limit: Limit) {
 
   @trim_backlog()
   backlog = @space.backlog() + @roots.backlog() + @watches.backlog()
-  if @pace.should_promote(backlog, @spare_words(limit)) { @promote() }
+  if @pace.advance(marks, backlog, @spare_words(limit)) is some(end) { @promote(end) }
 }
 
 // Frees every object that no script could observe again. A console may call this whenever it likes.
@@ -303,16 +303,18 @@ pub fn ScriptHeap.collect(edit self) {
   claim Space.clear_weak_links never called and Watches.take_notices never called
 
   @free_all_garbage()
-  @promote()
+  @promote_all()
 }
 
-// The full collection for when old objects have filled the heap, or the room under a limit. It
+// The full collection for when old objects have filled the heap, or the room under `limit`. It
 // leaves the young ones young. If it made a temporary old, then once that had died it would keep
 // all that it led to, which for a queue is every later event, and cause the next such collection.
-fn ScriptHeap.free_old_garbage(edit self) {
+fn ScriptHeap.free_old_garbage(edit self, limit: Limit) {
   claim @ideal() == (old self).ideal() and @space.used_words() == @ideal().needed_words()
 
   @free_all_garbage()
+  @pace.start_waiting(@spare_words(limit))
+  @pace.reset_low_words(@space.free_words())
 }
 
 fn ScriptHeap.free_all_garbage(edit self) {
@@ -336,7 +338,7 @@ pub fn ScriptHeap.checkpoint(edit self) -> List<Notice> {
   marks = @mark_alive()
   @space.clear_weak_links(marks, alive)
   @finish_full_collection(marks, alive)
-  @promote()
+  @promote_all()
   @watches.take_notices(alive)
 }
 
@@ -356,7 +358,7 @@ pub fn ScriptHeap.checkpoint_if_over(edit self, limit: Limit) -> List<Notice>? {
   // Garbage differs between consoles, so it must never be what tips a heap over the limit. It's
   // only freed if it might be, and the young garbage goes first, since that's cheap.
   if @used_bytes() > limit { @free_young_garbage(limit) }
-  if @used_bytes() > limit { @free_old_garbage() }
+  if @used_bytes() > limit { @free_old_garbage(limit) }
   proof nothing_observable_is_missing(self)
   if @used_bytes() > limit { @checkpoint() } else { none }
 }
@@ -418,12 +420,19 @@ fn ScriptHeap.trim_backlog(edit self) {
   @watches.trim_backlog(@space.young_start)
 }
 
-// Makes all the young objects old.
-fn ScriptHeap.promote(edit self) {
+// Makes the objects that start before `end` old.
+fn ScriptHeap.promote(edit self, end: Address) {
   claim @ideal() == (old self).ideal() and @space.places() == (old @space).places()
 
-  @space.promote()
+  @space.promote(end)
   @trim_backlog()
+}
+
+fn ScriptHeap.promote_all(edit self) {
+  claim @ideal() == (old self).ideal() and @space.places() == (old @space).places()
+
+  @promote(@space.top)
+  @pace.reset_low_words(@space.free_words())
 }
 
 fn ScriptHeap.finish_full_collection(edit self, marks: Marks, kept: ProofOnly<IdSet>) {
@@ -435,7 +444,6 @@ fn ScriptHeap.finish_full_collection(edit self, marks: Marks, kept: ProofOnly<Id
 
   proof survivors_are_kept(@space, marks, kept)
   @free_unmarked(marks, :full)
-  @pace.reset_low_words(@space.free_words())
 }
 
 // A hash of all that a script could observe: the roots, the objects that any links lead to from

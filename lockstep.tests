@@ -86,13 +86,33 @@ test "a full collection that the heap needs leaves young objects young, with the
   young = heap.allocate()
   for object in [garbage, holder] { heap.set_link(object, 0, young) }
   for object in [garbage, young] { heap.release(object) }
-  heap.free_old_garbage()
+  heap.free_old_garbage(Int.max_value())
 
   heap.collect_young()
   expect heap.used_bytes() == 24
   heap.set_link(holder, 0, none)
   heap.collect_young()
   expect heap.used_bytes() == 16
+}
+
+test "an object that becomes old keeps the young one that it links to" {
+  var heap = ScriptHeap.new(1000)
+  holder = heap.allocate(links: 1)
+  heap.release(heap.allocate())
+  young = heap.allocate(numbers: 1)
+  heap.set_number(young, 0, 7)
+  if each(false, true) {
+    heap.set_weak_link(holder, 0, young)
+  } else {
+    heap.set_link(holder, 0, young)
+  }
+
+  heap.release(young)
+  heap.promote(first_address + each(1, 2))
+
+  heap.collect_young()
+  expect heap.used_bytes() == 32
+  expect heap.number(heap.follow(holder, 0) else panic("the link was lost"), 0) == 7
 }
 
 test "a young collection that's asked for isn't repeated by the next allocation" {

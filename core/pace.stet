@@ -1,5 +1,10 @@
 // Decides how often a heap collects, and when its survivors become old. None of that can change an
 // answer.
+//
+// Only a full collection frees an old object, or whatever a dead one links to. But it takes time to
+// keep a survivor young, so they only have to wait once the heap has needed a full collection.
+import ./layout { Address }
+import ./marks { Marks }
 
 // Small enough to stay in a processor's cache.
 pub const default_nursery_words = 64 * 1024
@@ -8,6 +13,8 @@ pub type Pace {
   nursery_words: Size,
   // If collecting the young objects leaves less than this free, the old ones are collected too.
   pub readonly low_words: Size = 0,
+  // Objects lie in the order of their birth, and this many of the newest words wait to become old.
+  wait_words: Size = 0,
 }
 
 pub fn Pace.new(nursery_words: Size, free_words: Size) -> Pace {
@@ -16,17 +23,31 @@ pub fn Pace.new(nursery_words: Size, free_words: Size) -> Pace {
   pace
 }
 
-// How much is allocated between two young collections, if there's room.
-pub fn Pace.window_words(self) -> Size { @nursery_words }
+// How much is allocated between two young collections, if there's room. It's enough that at least
+// half of the new objects don't have to wait for a second one.
+pub fn Pace.window_words(self) -> Size { max(@nursery_words, 2 * @wait_words) }
 
 // A heap that's nearly full of live objects waits until half of its spare room has gone, or it
 // would be collected in full every time.
 pub fn Pace.reset_low_words(edit self, free_words: Size) {
-  @low_words = min(@nursery_words, free_words / 2)
+  @low_words = min(max(@nursery_words, @wait_words), free_words / 2)
 }
 
-// A few survivors are probably temporaries that happened to be in use. So they stay young for as
-// long as looking at them again is cheap beside the allocation that comes in between.
-pub fn Pace.should_promote(self, backlog: Int, spare_words: Size) -> Bool {
-  backlog > min(@nursery_words, spare_words) / 8
+// For a heap that has needed a full collection, since what filled it may have been temporaries.
+// README.md promises a twentieth of the spare room, which counts theirs too. The room has been used
+// by now, so a wider window takes no more memory. But a nursery below the default was chosen for
+// its short pauses, and isn't widened.
+pub fn Pace.start_waiting(edit self, spare_words: Size) {
+  @wait_words = min(@nursery_words, spare_words) / 2
+  if @nursery_words >= default_nursery_words { @wait_words = max(@wait_words, spare_words / 16) }
+}
+
+// Follows the young collection that had these marks. Returns the end of the objects that become
+// old, if any do.
+pub fn Pace.advance(self, marks: Marks, backlog: Int, spare_words: Size) -> Address? {
+  ripe_end = marks.destination(u32(max(Int(marks.end) - @wait_words, marks.start)))
+
+  // A few survivors are probably temporaries that happened to be in use. So they stay young for as
+  // long as looking at them again is cheap beside the allocation that comes in between.
+  if backlog > min(@nursery_words, spare_words) / 8 { ripe_end } else { none }
 }

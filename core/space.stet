@@ -120,7 +120,7 @@ pub fn Space.load(saved: SavedObjects, capacity: Size) -> Space {
     object = u32(object + saved.shape(object).words())
   }
 
-  space.promote()
+  space.promote(space.top)
   space
 }
 
@@ -346,11 +346,50 @@ pub fn Space.trim_backlog(edit self) {
   if @remembered.size > @top - @young_start { @tidy() }
 }
 
-// Makes all the young objects old.
-pub fn Space.promote(edit self) {
-  @young_start = @top
-  @remembered.clear()
-  @tidy_size = smallest_tidy_size
+// Makes the objects that start before `end` old.
+pub fn Space.promote(edit self, end: Address) {
+  claim @young_start >= old @young_start and if end >= @top { @young_start == @top }
+
+  if end < @top {
+    @young_start = list_links_past(edit @remembered, @words, @young_start, end)
+  } else {
+    @young_start = @top
+    @remembered.clear()
+    @tidy_size = smallest_tidy_size
+  }
+}
+
+// Goes through the objects that start in `start..end`, and lists their links that lead to `end` or
+// beyond. Returns where the next object starts.
+fn list_links_past(
+  edit slots: List<Address>,
+  words: Words,
+  start: Address,
+  end: Address,
+) -> Address {
+  proved require words.is_valid() and words.places.object_of(start) == start
+  proved require max(start, end) <= words.places.top()
+  claim max(start, end) <= result <= words.places.top() and words.places.object_of(result) == result
+  claim has_links_added(slots, old slots, words, start, result, end)
+
+  var object = start
+  while object < end {
+    invariant start <= object <= words.places.top() and words.places.object_of(object) == object
+    invariant has_links_added(slots, old slots, words, start, object, end)
+
+    proof words_of_object(words.places, object)
+    shape = words.shape(object)
+    first = Int(object) + 1
+    for index, target in words.low[first..first + shape.links] {
+      invariant has_links_added(slots, old slots, words, start, first + index, end)
+
+      if target >= end { slots.push(u32(first + index)) }
+    }
+
+    object = u32(object + shape.words())
+  }
+
+  object
 }
 
 // No link of a marked object leads to an unmarked one, unless it's weak and those aren't followed.

@@ -189,6 +189,22 @@ proof fn young_links_are_followed(
   edges_stay_edges(marks, before.places(), before.young_start)
 }
 
+// `slots` is `before` and the links in `from..to` that lead to `end` or beyond.
+spec fn has_links_added(
+  slots: [Address],
+  before: [Address],
+  words: Words,
+  from: Int,
+  to: Int,
+  end: Int,
+) -> Bool {
+  every slot: Address {
+    slots.has(slot)
+      == (before.has(slot)
+        or from <= slot < to and words.places.is_link(slot) and words.low_at(slot) >= end)
+  }
+}
+
 pub proof fn link_is_ideal(space: Space, slot: Int) {
   spec place = space.places().at(slot)
   spec target = space.words.low_at(slot)
