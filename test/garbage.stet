@@ -1,6 +1,6 @@
 // Makes short-lived garbage beside a million live objects, where a full collection takes most of a
 // frame.
-import lockstep { Root, ScriptHeap }
+import lockstep { Root, ScriptHeap, default_nursery }
 import random
 import ../tests/temporaries { FrameEnd, Plan, Upset, Use, full_collections_in }
 
@@ -24,8 +24,8 @@ fn filled_list(edit heap: ScriptHeap, size: Size) -> Root {
   list
 }
 
-fn World.new(memory: Int) -> World {
-  var heap = ScriptHeap.new(memory)
+fn World.new(memory: Int, nursery: Int = default_nursery) -> World {
+  var heap = ScriptHeap.new(memory, nursery)
   units = filled_list(edit heap, unit_count)
   World { heap, units, memory }
 }
@@ -164,9 +164,25 @@ fn check_drawn_games() {
   }
 }
 
+// This goes by the best of each ten frames, since a busy machine can hold up any one frame.
+fn check_large_nursery() {
+  var world = World.new(roomy, nursery: roomy), times = List<Duration>()
+  world.play(600, (edit heap, frame) => {
+    start = Clock.monotonic()
+    for _ in 0..objects_in_frame { heap.release(new_object(edit heap)) }
+    heap.collect_young()
+    if frame > 10 { times.push(Clock.monotonic() - start) }
+  })
+
+  for some_times in times.chunks(10) {
+    if some_times.min() is some(best) and best > 1ms { panic("a frame took {best}") }
+  }
+}
+
 fn main() {
   check_messages()
   check_queues()
   check_lists()
   check_drawn_games()
+  check_large_nursery()
 }
