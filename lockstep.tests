@@ -115,6 +115,39 @@ test "an object that becomes old keeps the young one that it links to" {
   expect heap.number(heap.follow(holder, 0) else panic("the link was lost"), 0) == 7
 }
 
+// What there's a great deal of, that lasts.
+type Lasting = objects | roots | links | watches
+type Nursery = Int where 0 <= it <= 1 << 23
+
+test "after ten frames, what lasts costs a young collection little, whatever the nursery" (
+  lasting: Lasting,
+  nursery: Nursery,
+  has_been_full: Bool,
+  has_limit: Bool,
+) {
+  var heap = ScriptHeap.new(1 << 23, nursery)
+  if has_been_full { heap.free_old_garbage(Int.max_value()) }
+  holder = heap.allocate(links: 10_000)
+  if lasting != :objects { heap.collect() }
+  object = heap.allocate()
+  for at in 0..10_000 {
+    match lasting {
+      :objects => {}
+      :roots => _ = heap.duplicate(object)
+      :links => heap.set_link(holder, at, object)
+      :watches => _ = heap.watch(object, at)
+    }
+  }
+
+  limit = heap.used_bytes() + (1 << 19)
+  for _ in 0..10 {
+    heap.release(heap.allocate(numbers: 1 << 16))
+    if has_limit { expect heap.checkpoint_if_over(limit) is none } else { heap.collect_young() }
+  }
+
+  expect heap.space.backlog() + heap.roots.backlog() + heap.watches.backlog() < 100
+}
+
 test "a young collection that's asked for isn't repeated by the next allocation" {
   var heap = ScriptHeap.new(1 << 20)
   _ = heap.allocate()
