@@ -277,7 +277,14 @@ pub fn ScriptHeap.collect_young(edit self) {
   claim @ideal() == (old self).ideal()
   claim Space.clear_weak_links never called and Watches.take_notices never called
 
-  @free_young_garbage(Int.max_value())
+  @collect_young_under(Int.max_value())
+}
+
+fn ScriptHeap.collect_young_under(edit self, limit: Limit) {
+  claim @ideal() == (old self).ideal()
+
+  @pace.count_request()
+  @free_young_garbage(limit)
 }
 
 // `limit` bounds the spare room, as the heap's size does.
@@ -357,7 +364,7 @@ pub fn ScriptHeap.checkpoint_if_over(edit self, limit: Limit) -> List<Notice>? {
 
   // Garbage differs between consoles, so it must never be what tips a heap over the limit. It's
   // only freed if it might be, and the young garbage goes first, since that's cheap.
-  if @used_bytes() > limit { @free_young_garbage(limit) }
+  if @used_bytes() > limit { @collect_young_under(limit) }
   if @used_bytes() > limit { @free_old_garbage(limit) }
   proof nothing_observable_is_missing(self)
   if @used_bytes() > limit { @checkpoint() } else { none }
@@ -405,6 +412,7 @@ fn ScriptHeap.free_unmarked(edit self, marks: Marks, scope: Scope) {
 
   @roots.relocate(marks, scope, @space.words.places)
   @watches.relocate(marks, scope, @space.words.places)
+  @pace.relocate(marks)
   @space.compact(marks)
 
   // Otherwise the next allocation would find no room ready, and look at the same survivors again.

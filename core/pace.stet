@@ -3,11 +3,18 @@
 //
 // Only a full collection frees an old object, or whatever a dead one links to. But it takes time to
 // keep a survivor young, so they only have to wait once the heap has needed a full collection.
-import ./layout { Address }
+import ./layout { Address, first_address }
 import ./marks { Marks }
 
 // Small enough to stay in a processor's cache.
 pub const default_nursery_words = 64 * 1024
+
+// A young collection that only has this much to look at takes some tens of microseconds.
+const small_backlog = default_nursery_words / 8
+
+// A caller can ask for young collections far more often than the nursery fills. So unless the
+// backlog is small, a survivor becomes old after this many requests, or at most twice as many.
+const most_requests = 4
 
 pub type Pace {
   nursery_words: Size,
@@ -15,6 +22,9 @@ pub type Pace {
   pub readonly low_words: Size = 0,
   // Objects lie in the order of their birth, and this many of the newest words wait to become old.
   wait_words: Size = 0,
+  // The objects before `elders_end` have lasted through this many requests.
+  requests: Int = 0,
+  elders_end: Address = first_address,
 }
 
 pub fn Pace.new(nursery_words: Size, free_words: Size) -> Pace {
@@ -42,10 +52,20 @@ pub fn Pace.start_waiting(edit self, spare_words: Size) {
   if @nursery_words >= default_nursery_words { @wait_words = max(@wait_words, spare_words / 16) }
 }
 
+// Notes that a caller has asked for a young collection.
+pub fn Pace.count_request(edit self) { @requests += 1 }
+
+pub fn Pace.relocate(edit self, marks: Marks) { @elders_end = marks.destination(@elders_end) }
+
 // Follows the young collection that had these marks. Returns the end of the objects that become
 // old, if any do.
-pub fn Pace.advance(self, marks: Marks, backlog: Int, spare_words: Size) -> Address? {
+pub fn Pace.advance(edit self, marks: Marks, backlog: Int, spare_words: Size) -> Address? {
   ripe_end = marks.destination(u32(max(Int(marks.end) - @wait_words, marks.start)))
+  if backlog <= small_backlog { @requests = 0 }
+  if @requests >= most_requests {
+    @requests = 0
+    return max(ripe_end, replace(edit @elders_end, marks.destination(marks.end)))
+  }
 
   // A few survivors are probably temporaries that happened to be in use. So they stay young for as
   // long as looking at them again is cheap beside the allocation that comes in between.
