@@ -15,6 +15,29 @@ fn move_a_small_game() {
   }
 }
 
+// Returns the best of several times for that many rollbacks, since a busy machine can hold up any
+// one. `numbers` is the size of the heap's one object.
+fn time_rollbacks(size: Int, numbers: Size, count: Int) -> Duration {
+  var heap = ScriptHeap.new(size), best = 1h
+  object = heap.allocate(numbers: numbers)
+  heap.set_number(object, 0, 100)
+  for _ in 0..5 {
+    start = Clock.monotonic()
+    for _ in 0..count { heap = ScriptHeap.load(heap.save(), size) }
+    best = min(best, Clock.monotonic() - start)
+  }
+
+  if heap.number(object, 0) != 100 { panic("a rollback changed a number") }
+  best
+}
+
+fn roll_back_one_object() {
+  for megabytes in [7, 42, 60, 256] {
+    took = time_rollbacks(megabytes * 1_000_000, numbers: 1, count: 1000)
+    if took > 30ms { panic("1,000 rollbacks took {took} in {megabytes} MB") }
+  }
+}
+
 // Neither of its counts fits in a header.
 fn move_a_huge_object() {
   var heap = ScriptHeap.new(memory)
@@ -34,5 +57,6 @@ fn move_a_huge_object() {
 
 fn main() {
   move_a_small_game()
+  roll_back_one_object()
   move_a_huge_object()
 }
