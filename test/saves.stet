@@ -38,6 +38,19 @@ fn roll_back_one_object() {
   }
 }
 
+// A heap of any size should take about as long as one that the save fills.
+fn roll_back_at_every_size() {
+  for numbers in [1, 100, 10_000] {
+    var size = 8 * (1 + numbers)
+    exact_fit = time_rollbacks(size, numbers, count: 20)
+    while size < 1 << 35 {
+      took = time_rollbacks(size, numbers, count: 20)
+      if took > exact_fit * 5 + 500us { panic("{took} in {size} bytes, against {exact_fit}") }
+      size += size / 2
+    }
+  }
+}
+
 // Neither of its counts fits in a header.
 fn move_a_huge_object() {
   var heap = ScriptHeap.new(memory)
@@ -58,5 +71,6 @@ fn move_a_huge_object() {
 fn main() {
   move_a_small_game()
   roll_back_one_object()
+  roll_back_at_every_size()
   move_a_huge_object()
 }
