@@ -77,7 +77,7 @@ spec fn ScriptHeap.ideal(self) -> IdealHeap {
 spec fn ScriptHeap.id(self, root: Root) -> Int { @ideal().holds.object_of(ticket_of(root)) }
 
 // The heap's size in words.
-spec fn ScriptHeap.capacity(self) -> Int { @space.words.low.size - first_address }
+spec fn ScriptHeap.capacity(self) -> Int { @space.capacity }
 
 // `nursery` is how many bytes are allocated between collections of the young objects, if there's
 // room. Consoles needn't agree on either size.

@@ -21,6 +21,8 @@ part proofs/space
 pub type Space {
   pub readonly words: Words,
   pub readonly weak: WeakLinks,
+  // How many words the objects may take. `words` may not have room for them all yet.
+  pub readonly capacity: Size,
   pub readonly young_start: Address = first_address,
   pub readonly top: Address = first_address,
   limit: Address = first_address,
@@ -33,6 +35,7 @@ pub type Space {
 }
   claim @words.is_valid() and @top == @words.places.top()
   claim first_address <= @young_start <= @top <= @limit <= @words.low.size and @limit < @weak.room()
+  claim @words.low.size <= first_address + @capacity
   claim @words.places.object_of(@young_start) == @young_start
   claim has_sound_links(@words, @weak)
   claim holds_objects(@words, @weak, @objects)
@@ -82,11 +85,14 @@ pub spec fn Space.id(self, object: Int) -> Int { @words.places.id(object) }
 
 const smallest_tidy_size = 16_384
 
+// 4 MB. The memory for twice this takes a millisecond or two to copy.
+const most_copied_words = 512 * 1024
+
 pub fn Space.new(capacity: Size) -> Space {
   claim result.objects == Objects {} and result.places() == Places {}
-  claim result.words.low.size == first_address + capacity
+  claim result.capacity == capacity
 
-  Space { words: Words.new(first_address + capacity), weak: WeakLinks.new() }
+  Space { words: Words.new(first_address + capacity), weak: WeakLinks.new(), capacity }
 }
 
 // Puts each object at the address that it has in the save, and makes them all old.
@@ -94,15 +100,21 @@ pub fn Space.load(saved: SavedObjects, capacity: Size) -> Space {
   require saved.size() <= capacity
   proved require saved.are_linked_up_to(saved.top)
   claim result.is_loaded_from(saved) and result.young_start == result.top
-  claim result.words.low.size == first_address + capacity
+  claim result.capacity == capacity
 
-  var words = Words.new(first_address + capacity)
+  var words = Words.new(first_address)
   words.skip_id()
-  var space = Space { words, weak: WeakLinks.new(), objects: proof_only(Objects {}.with_new(0, 0)) }
+  var space = Space {
+    words,
+    weak: WeakLinks.new(),
+    capacity,
+    objects: proof_only(Objects {}.with_new(0, 0)),
+  }
+
   space.prepare(saved.size())
   while space.top < saved.top {
     invariant space.has_shapes_of(saved) and space.has_numbers_of(saved, space.top)
-    invariant space.limit == saved.top and space.words.low.size == first_address + capacity
+    invariant space.limit == saved.top and space.capacity == capacity
 
     space.load_object(saved)
   }
@@ -114,7 +126,7 @@ pub fn Space.load(saved: SavedObjects, capacity: Size) -> Space {
       and (object == saved.top or saved.is_object(object))
     invariant space.has_shapes_of(saved) and space.has_numbers_of(saved, saved.top)
     invariant space.top == saved.top and space.has_links_of(saved, object)
-    invariant space.words.low.size == first_address + capacity
+    invariant space.capacity == capacity
 
     space.load_links(saved, object)
     object = u32(object + saved.shape(object).words())
@@ -217,16 +229,28 @@ spec fn Space.has_link_of(self, saved: SavedObjects, object: Int, index: Int) ->
 }
 
 pub fn Space.used_words(self) -> Int { Int(@top) - first_address }
-pub fn Space.free_words(self) -> Int { @words.low.size - @top }
+pub fn Space.free_words(self) -> Int { @capacity - @used_words() }
 
 // The words that can be allocated without calling `prepare` again.
 pub fn Space.ready_words(self) -> Int { Int(@limit) - @top }
 
 pub fn Space.prepare(edit self, words: Size) {
   require words <= @free_words()
+  claim @places() == (old self).places() and @limit == @top + words
 
+  if @top + words > @words.low.size { @enlarge(@used_words() + words) }
   @limit = u32(@top + words)
   @weak.cover(@limit)
+}
+
+// Memory that the process has used before has to be cleared, which takes a time that goes by its
+// size. So a loaded heap only takes its whole size once it needs too much to copy quickly.
+fn Space.enlarge(edit self, needed: Size) {
+  proved require @words.low.size <= needed <= @capacity
+  claim @words.low.size > needed and @places() == (old self).places()
+
+  words = if needed <= most_copied_words { min(2 * needed, @capacity) } else { @capacity }
+  @words.enlarge(first_address + words)
 }
 
 pub inline fn Space.allocate(edit self, shape: Shape) -> Address {

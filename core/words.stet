@@ -78,6 +78,31 @@ pub fn Words.new(size: Size) -> Words {
   Words { low: List.filled(size, u32(0)), high: List.filled(size, u32(0)) }
 }
 
+// Moves to a larger memory.
+pub fn Words.enlarge(edit self, size: Size) {
+  proved require @is_valid() and size >= @low.size
+  claim @is_valid() and @low.size == size
+  claim every word: Int {
+    @low_at(word) == (old self).low_at(word) and @number_at(word) == (old self).number_at(word)
+  }
+
+  @low = padded(@low, size)
+  @high = padded(@high, size)
+}
+
+// Unlike `grow_to`, this doesn't use the pages that it adds.
+fn padded(halves: [u32], size: Size) -> List<u32> {
+  proved require size >= halves.size
+  claim result.size == size
+  claim every at, half in result {
+    half == if at < halves.size { halves[at] } else { 0 }
+  }
+
+  var all = List.filled(size, u32(0))
+  for at, half in halves { all[at] = half }
+  all
+}
+
 // Uses up `freed_id`, on an object that memory doesn't hold. Only proofs can tell.
 pub fn Words.skip_id(edit self) {
   proved require @is_valid() and @places == Places {}

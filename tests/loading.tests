@@ -185,3 +185,26 @@ test "a forgery of several words is refused, or saves as the same bytes" (
     _ = try_forgery(sealed(words))
   }
 }
+
+test "a loaded heap grows to its whole size, and keeps what it had" {
+  (memory, shift) = (each(16_000, 3_200_000, 20_000_000), each(0, 40))
+  var heap = ScriptHeap.new(memory), last = heap.allocate(links: 1, numbers: 998)
+  heap.set_number(last, 0, 1 << 40)
+  var loaded = ScriptHeap.load(heap.save(), memory, nursery: each(0, 80_000))
+  for at in 1..memory / 8000 {
+    next = add_ship(edit heap, last, at << shift)
+    expect add_ship(edit loaded, last, heap.number(next, 997)) == next
+    last = next
+  }
+
+  expect loaded.allocate() fails OutOfMemory {}
+  expect loaded.checksum() == heap.checksum()
+}
+
+// It takes 8,000 bytes.
+fn add_ship(edit heap: ScriptHeap, rival: Root, health: Int) -> Root {
+  ship = heap.allocate(links: 1, numbers: 998)
+  heap.set_weak_link(ship, 0, rival)
+  heap.set_number(ship, 997, health)
+  ship
+}
