@@ -232,7 +232,6 @@ pub fn Roots.relocate(edit self, marks: Marks, scope: Scope, places: ProofOnly<P
     entry.object() == marks.rank((old @entries)[index].object())
   }
 
-  proof source_undoes_rank(marks)
   proof order_is_kept(marks)
 }
 

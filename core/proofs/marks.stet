@@ -117,10 +117,6 @@ pub proof fn edges_stay_edges(marks: Marks, places: Places, edge: Int) {
   claim marks.moved(places).object_of(marks.rank(edge)) == marks.rank(edge)
 
   order_is_kept(marks)
-  if marks.rank(edge) < marks.rank(marks.end) {
-    next = marks.source(marks.rank(edge))
-    object_moves_whole(marks, places, next, places.object_of(next))
-  }
 }
 
 pub proof fn unmarked_objects_go(marks: Marks, places: Places) {

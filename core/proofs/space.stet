@@ -139,8 +139,6 @@ proof fn survivors_are_intact(
         and words.places.id(words.low_at(word)) == before.id(target)
     }
   }
-
-  old_objects_stay(marks, before.places())
 }
 
 // `words` is this memory after a compaction, in which each link leads to its target's new place.
@@ -267,6 +265,7 @@ pub proof fn words_add_up(space: Space, ids: IdSet) {
   words_add_up_to(space, space.top)
   born = range_list(1, space.objects.next_id())
   if space.holds_just(ids) {
+    // The two sums have the same terms, since memory holds just these objects.
     sum_same(
       born,
       id => if ids.has(id) { space.objects.words(id) } else { 0 },
