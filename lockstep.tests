@@ -155,3 +155,12 @@ test "a young collection that's asked for isn't repeated by the next allocation"
   _ = heap.allocate()
   expect heap.young_collections == 1
 }
+
+test "a heap that has been full still collects within sixteen nurseries, to keep pauses short" {
+  var heap = ScriptHeap.new(1 << 20, nursery: 800)
+  heap.free_old_garbage(Int.max_value())
+  for _ in 0..100_000 {
+    _ = heap.allocate()
+    expect heap.space.backlog() <= (16 + 8) * 100 + 1
+  }
+}

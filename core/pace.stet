@@ -44,12 +44,11 @@ pub fn Pace.reset_low_words(edit self, free_words: Size) {
 }
 
 // For a heap that has needed a full collection, since what filled it may have been temporaries.
-// README.md promises a twentieth of the spare room, which counts theirs too. The room has been used
-// by now, so a wider window takes no more memory. But a nursery below the default was chosen for
-// its short pauses, and isn't widened.
+// README.md promises a twentieth of the spare room, which counts theirs too. That room has been
+// used by now, so a wider window takes no more memory. But it makes for longer pauses when
+// everything survives, so the nursery bounds it.
 pub fn Pace.start_waiting(edit self, spare_words: Size) {
-  @wait_words = min(@nursery_words, spare_words) / 2
-  if @nursery_words >= default_nursery_words { @wait_words = max(@wait_words, spare_words / 16) }
+  @wait_words = max(min(@nursery_words, spare_words) / 2, min(spare_words / 16, 8 * @nursery_words))
 }
 
 // Notes that a caller has asked for a young collection.

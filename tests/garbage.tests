@@ -26,8 +26,8 @@ test "short-lived garbage causes at most two full collections after each upset" 
   frame_end: FrameEnd,
   upsets: Upsets,
 ) {
-  // A small nursery has to be twice what's allocated in a temporary's life.
-  nursery = each(2 * 32 * (lifetime + 1), default_nursery)
+  // The first is just enough for eight of them to cover a temporary's life.
+  nursery = each(8 * (lifetime / 2 + 1), default_nursery)
   plan = Plan { uses, lifetime, is_in_batches, room, nursery, frame_end, upsets }
   expect full_collections_in(plan).all(count => count <= 2)
 }
