@@ -16,6 +16,7 @@ None.
 10. Later releases give the same checksums, and load every earlier release's saves.
 11. `checkpoint_if_over` either does exactly what an ordinary checkpoint does, or changes nothing that a script can see.
 12. `checkpoint_if_over` never fails, even in a full heap.
+13. Garbage that meets README.md's rule for short-lived garbage doesn't keep causing full collections.
 
 ## Other rules
 - An object dies at the first checkpoint at which no chain of strong links leads to it from a root. A weak read before then brings it back.
@@ -24,7 +25,8 @@ None.
 - That call adds next to nothing to a game whose objects are well under the limit.
 - A notice carries a number that the script chose, and never an object, so it can't revive anything.
 - Enough memory is room for the objects that a script could still observe, and for the one being allocated. The collector's own tables are on top of that, and have no limit. So four million watches between two checkpoints take about 100 MB, even beside a 64 KB heap.
-- Temporaries become old once they take an eighth of the spare room. So with almost none, each allocation can cost a full collection, and it still doesn't fail early.
+- Survivors of any age stay young while they, and the links, roots and watches that lead to them, take under an eighth of both the nursery and the spare room. Over 64 KB, asking for young collections still makes them old.
+- With almost no spare room, each allocation can cost a full collection, and it still doesn't fail early. A limit can cost one at every call while the objects stay right at it.
 - An allocation fails exactly when the observable objects and the new one wouldn't fit together. A failed call changes nothing that a script can see.
 - A heap's size is rounded down to whole 8-byte words, and has to be under 32 GiB. A heap can have 2^32 roots at once.
 - A cleared weak link reads the same as one that was never set.

@@ -81,7 +81,7 @@ It counts the objects that a script could still observe, which are the live ones
 
 To choose a limit:
 - **Use the same one on every console.** Don't work it out from a console's own size or its `used_bytes()`.
-- **Start from your smallest console's size.** Take off the most that one frame adds, including the temporaries that it has in use at once, since the limit is only looked at between frames. Take off the spare room that "Speed and memory" asks for too.
+- **Start from your smallest console's size.** Take off the most that one frame adds, including the temporaries that it has in use at once, since the limit is only looked at between frames. Take off the spare room that "Short-lived garbage" asks for too.
 - **Keep it well above your live objects,** whose size is `used_bytes()` just after a checkpoint. The less room there is between the two, the more the call costs. If they're over the limit themselves, every call makes a checkpoint.
 - **Keep an occasional ordinary checkpoint if you use watches.** A dead object that no weak link leads to never counts, and nor do its watches. So a game may stay under its limit for good, while its notices wait and take up memory.
 
@@ -132,6 +132,25 @@ Consoles that were given the same calls save the same bytes. A save takes the si
 
 In a lobby, `lobby.join(memory, nursery)` between two frames adds a console, and returns its number. It starts from the save and the game of the first console that's still playing. You can leave out the nursery, as in `new` and `load`.
 
+## Short-lived garbage
+New objects are **young**, and a young collection only looks at those. Objects that last become **old**, and only a full collection frees them, which visits every live object.
+
+**Garbage is cheap if it's dropped before you've allocated another twentieth of the spare room, up to 4 MB.** The spare room is what your lasting objects leave of the heap, or of your limit if that's less. Count the object's own size too. So a list of 200 KB that's built and then dropped needs 4 MB to spare, and a queue of 100 events of 32 bytes needs 64 KB. Such garbage doesn't keep causing full collections, and a frame of 20,000 small objects takes about 0.1 ms.
+
+The rule has these limits:
+- **It can take two full collections to settle.** A heap only starts keeping large temporaries young once it has been full, or over its limit. And a checkpoint, `collect()` or a load makes every object old. So allow two at the start, two after each of those, and two if the spare room changes a lot. Until then the garbage may fill the heap.
+- **An object isn't dropped while anything leads to it.** A weak link counts until the next checkpoint, and a link from a dead old object counts until the next full collection. So a queue whose last event has sat idle long enough to become old costs a full collection once it runs again.
+- **Asking for young collections ages objects too.** One that lasts through more than four may become old. That counts `collect_young()`, and each `checkpoint_if_over` that has to collect. In return, what lasts is old within eight of them, unless there's only about 64 KB of it, which costs some tens of microseconds each time.
+
+Other garbage may become old, and then costs a full collection each time that it fills the spare room. Beside a million live objects, with ten temporaries in use, an allocation took 4 ns with 10 KB to spare, 15 ns with 1 KB, and 0.6 ms with 600 bytes.
+
+### The nursery
+The **nursery** is how many bytes are allocated between two young collections, if there's room. It's part of the heap's size, and is the optional last argument of `new`, `load` and `join`. The default is 512 KB, which stays in a processor's cache. Once a heap has been full, it may let up to sixteen nurseries go by between collections. The 4 MB in the rule is eight nurseries.
+
+- **Raise it** if temporaries outlast 4 MB of allocation, to an eighth of what's allocated in their life. They still need twenty times that in spare room.
+- **Lower it** for shorter pauses while you make many objects that last, as in loading a level. A young collection takes about 0.5 ms for each MB that survives, so with the default it can reach about 5 ms in a heap that has been full.
+- Otherwise leave it. A very large one uses that much memory, and with 440 MB the first few calls of `collect_young()` each took as long as a full collection.
+
 ## Speed and memory
 The collector is generational, and slides survivors together, so objects can fill the whole heap. In a large heap, full collections, checkpoints and checksums share their work among the idle cores. The answers are the same on any number of cores, and `STET_CORES` limits how many are used.
 
@@ -160,9 +179,7 @@ bench/main.stet gave these times on the busy machine's four cores, beside a mill
 | A checkpoint, with 1.3 million notices | 40 ms | 41 ms |
 | A checksum | 27 ms | 31 ms |
 
-The last three visit every live object without a break, so a large game should space out its checkpoints and checksums. Short-lived garbage only needs young collections, which kept a frame of 20,000 such objects under 1 ms.
-
-That takes some spare room, so leave at least twenty times the size of the temporaries that are in use at once. With much less, they become old, and only full collections recover them. Beside a million live objects, with ten temporaries in use, an allocation took 5 ns with 10 KB to spare and 80 µs with 1 KB.
+The last three visit every live object without a break, so a large game should space out its checkpoints and checksums.
 
 Saving and loading go by what's in use, and not by the heap's size. In a later run on a quieter machine, the million objects made a save of 40 MB:
 
@@ -172,9 +189,11 @@ Saving and loading go by what's in use, and not by the heap's size. In a later r
 | Saving | 15 ms | 14 ms |
 | Loading | 31 ms | 31 ms |
 
-So a late join takes about 45 ms, and the time to send the bytes. A million objects that only link to each other at random took about 50 ms to save and 100 ms to load. A heap with one object saves and loads in about 30 µs, even at the largest size.
+So a late join takes about 45 ms, and the time to send the bytes. A million objects that only link to each other at random took about 50 ms to save and 100 ms to load. A heap with one object saves and loads in under 1 µs at any size, and a process that keeps doing so stays near 1 MB.
 
-Most objects take only half their size in real memory. One takes its full size once it has held a number that doesn't fit in 32 signed bits, or if it has 255 numbers or about 8 million links. Memory is taken in pages, so such objects can bring their neighbors up to full size too. A copy of a heap takes its whole size at once, however little is in it, and copying 256 MB takes about 150 ms. A save is the cheaper snapshot.
+A loaded heap sets aside twice what its objects and its nursery need, and moves when it outgrows that, which takes up to about 3 ms. Past 4 MB it sets aside its whole size, as `new` always does. That's free above about 64 MB. Below, memory that the process has used before is cleared first, which takes up to about 2 ms. So rolling back to a save of 4.4 MB in a 60 MB heap took 5.6 ms each time, and the process reached 125 MB.
+
+Most objects take only half their size in real memory. One takes its full size once it has held a number that doesn't fit in 32 signed bits, or if it has 255 numbers or about 8 million links. Memory is taken in pages, so such objects can bring their neighbors up to full size too. A copy of a heap takes all that the heap has set aside, however little is in it, and copying 256 MB takes about 150 ms. A save is the cheaper snapshot.
 
 The collector's own tables are on top of the size that you give. They take 1.6% of the part of the heap that has been used, and about 4% more during a full collection or a checksum. There's also 1 MB during a large checksum, about 24 bytes for each root and 32 for each waiting watch, and up to 8 bytes for each object and each link in lists of work. The table of roots never shrinks, and each full collection and checksum reads all of it.
 
@@ -203,4 +222,4 @@ Only tested:
 - **That a loaded heap is the one that was saved.** A save is written from the checksum's words, so it's only tested that consoles save the same bytes, that those load, and that no later call can tell. The random scripts compare their saves with the model's and with the limit on size, and are also run with each save loaded and played on. test/game.stet moves the benchmark's game from 256 MB to 60 MB between two checkpoints.
 - **Which saves are bad.** Every cut and every change to one byte of a small save is refused. So is a forgery that breaks each rule of the format, and thousands of other forgeries are either refused or saved again as the same bytes. Nothing proves how long a refusal takes.
 - **Several cores.** test/cores.sh compares heaps of over a million words with that model, with limits of one to eight cores. Stet only uses idle cores, so a small or busy machine tries fewer. test/large.stet plays a game with a million objects on three consoles and one that joins, and test/game.stet checks that the benchmark's game still has the same checksums and notices. test/limit.stet plays that game by a limit alone, on tight, roomy and loaded heaps.
-- **When the heap collects,** such as that short-lived garbage only needs young collections, that earlier roots and watches don't slow those down, and that a limit only costs a full collection when a young one isn't enough. The times above are measured by hand.
+- **When the heap collects, and how long anything takes.** The rule for short-lived garbage is tried on generated games with queues, batches, links, roots, watches and limits, and test/garbage.stet plays large ones. It's also tested that lasting objects, roots and watches stop slowing young collections, that a limit only costs a full collection when a young one isn't enough, and that a small save loads quickly at any size of heap. The other times above, and the memory, are measured by hand.

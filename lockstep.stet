@@ -80,7 +80,8 @@ spec fn ScriptHeap.id(self, root: Root) -> Int { @ideal().holds.object_of(ticket
 spec fn ScriptHeap.capacity(self) -> Int { @space.capacity }
 
 // `nursery` is how many bytes are allocated between collections of the young objects, if there's
-// room. Consoles needn't agree on either size.
+// room. A heap that has been full may wait for up to sixteen times that. Consoles needn't agree on
+// either size.
 pub fn ScriptHeap.new(memory: Memory, nursery: Memory = default_nursery) -> ScriptHeap {
   claim result.ideal() == IdealHeap {} and result.capacity() == memory / word_bytes
 

@@ -13,7 +13,7 @@ pub const default_nursery_words = 64 * 1024
 const small_backlog = default_nursery_words / 8
 
 // A caller can ask for young collections far more often than the nursery fills. So unless the
-// backlog is small, a survivor becomes old after this many requests, or at most twice as many.
+// backlog is small, a survivor waits through this many requests, and at most twice as many.
 const most_requests = 4
 
 pub type Pace {
