@@ -49,13 +49,31 @@ test "a console that runs out of memory leaves, and the others play on" {
   expect grow(edit lobby) fails OutOfMemory {}
 }
 
-test "a script's own failure is passed on" {
+test "a script's own failure is passed on before the later consoles play" {
   var lobby = lobby_of([100, 200])
   expect lobby.play((edit heap, edit score) => {
-    score = heap.number(heap.allocate(), 0)
+    score += 1
+    _ = heap.number(heap.allocate(), 0)
   }) fails NoSuchSlot.number(0)
 
+  expect lobby.consoles.map(console => console.game) == [1, 0]
   expect lobby.consoles.all(console => not console.has_run_out)
+}
+
+test "a desync names two consoles that are still playing" {
+  var lobby = lobby_of([0, 16, 1000])
+  _ = lobby.play((edit heap, edit _) => { _ = heap.allocate() })
+  expect lobby.consoles.map(console => console.has_run_out) == [true, false, false]
+
+  _ = lobby.play((edit heap, edit score) => {
+    for _ in 0..3 { heap.release(heap.allocate()) }
+    score = heap.used_bytes()
+  }) catch desync {
+    expect "{desync}" == "consoles 1 and 2 are out of step after frame 1"
+    return
+  }
+
+  panic("the scores were meant to differ")
 }
 
 fn counts(lobby: Lobby<Int>) -> List<Int?> {

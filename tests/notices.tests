@@ -74,3 +74,20 @@ test "a small console keeps up with watched objects that outlive a young collect
   expect heap.full_collections > 100_000
   expect heap.checkpoint().size == 300_000
 }
+
+test "a loaded heap's notices stay in order after most of its watches are canceled" {
+  memory = each(16, 1 << 20)
+  var heap = ScriptHeap.new(memory)
+  first = heap.allocate()
+  var watches = List.filled_by(5, at => heap.watch(first, tag: at + 1))
+  heap = ScriptHeap.load(heap.save(), memory)
+  for at in [0, 2, 3] { expect heap.cancel(watches[at]) }
+  second = heap.allocate()
+  watches.push(heap.watch(second, tag: 6))
+  for object in [first, second] { heap.release(object) }
+  heap.collect_young()
+
+  notices = heap.checkpoint().map(notice => (notice.watch.to_number(), notice.tag))
+  expect notices == [(2, 2), (5, 5), (6, 6)]
+  expect not heap.cancel(watches[1]) and not heap.cancel(watches[5])
+}

@@ -64,3 +64,28 @@ test "a huge object is refused" {
     numbers: each(0, 1 << 56),
   ) fails OutOfMemory {}
 }
+
+fn failure_of<E: Shown>(call: fn() fails E) -> Text {
+  call() catch e { return "{e}" }
+  "no failure"
+}
+
+test "a failed call says why, and uses up no room, root or watch" {
+  var heap = ScriptHeap.new(1000)
+  (a, b) = (heap.allocate(links: 1, numbers: 1), heap.allocate())
+  heap.release(b)
+  before = heap.checksum()
+
+  expect failure_of(() => heap.set_weak_link(a, 1, a)) == "the object has no link 1"
+  expect failure_of(() => heap.set_weak_link(a, 1, b)) == "the root has been released"
+  expect failure_of(() => { _ = heap.duplicate(b) }) == "the root has been released"
+  expect failure_of(() => { _ = heap.watch(b, tag: 0) }) == "the root has been released"
+  expect failure_of(() => { _ = heap.number(a, -1) }) == "the object has no number -1"
+  expect failure_of(() => { _ = heap.allocate(numbers: 122) }) == "the script heap is out of memory"
+  expect failure_of(() => { _ = ScriptHeap.load([], 1000) })
+    == "the save is damaged, or has an unknown version"
+
+  expect heap.checksum() == before
+  expect heap.allocate(numbers: 121).to_numbers() == (1, 3)
+  expect heap.watch(a, tag: 0).to_number() == 1
+}

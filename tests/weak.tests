@@ -63,3 +63,22 @@ test "a console runs out of memory rather than clear a weak link" {
   _ = heap.checkpoint()
   _ = heap.allocate(numbers: 3)
 }
+
+test "an old object's link is as strong as it was last set" {
+  var heap = ScriptHeap.new(each(40, 1 << 20))
+  holder = heap.allocate(links: 2)
+  heap.collect()
+  (a, b) = (heap.allocate(), heap.allocate())
+  heap.set_weak_link(holder, 0, a)
+  heap.set_link(holder, 0, a)
+  heap.set_link(holder, 1, b)
+  heap.set_weak_link(holder, 1, b)
+  for (object, tag) in [(a, 1), (b, 2)] { _ = heap.watch(object, tag) }
+  for object in [a, b] { heap.release(object) }
+  heap.collect_young()
+  expect heap.used_bytes() == 40
+
+  expect heap.checkpoint().map(notice => notice.tag) == [2]
+  expect heap.follow(holder, 0) is not none and heap.follow(holder, 1) is none
+  expect heap.used_bytes() == 32
+}
