@@ -284,7 +284,7 @@ pub fn ScriptHeap.collect_young(edit self) {
 fn ScriptHeap.collect_young_under(edit self, limit: Limit) {
   claim @ideal() == (old self).ideal()
 
-  @pace.count_request()
+  @pace.count_call()
   @free_young_garbage(limit)
 }
 

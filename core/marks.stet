@@ -266,8 +266,9 @@ pub simd fn Marks.plan(edit self) {
   @counts = counts
 }
 
-// Returns where a marked word or `end` goes, once `plan` has run. Words before `start` stay where
-// they are.
+// Returns where a marked word goes, once `plan` has run. Words before `start` stay where they are.
+// It takes any other address up to `end` too, and returns the one just after the last marked word
+// before it. So it also moves an edge between objects, such as the start of the young ones.
 pub inline fn Marks.destination(self, address: Address) -> Address {
   claim if @is_planned() { result == @rank(address) }
 

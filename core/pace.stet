@@ -13,8 +13,8 @@ pub const default_nursery_words = 64 * 1024
 const small_backlog = default_nursery_words / 8
 
 // A caller can ask for young collections far more often than the nursery fills. So unless the
-// backlog is small, a survivor waits through this many requests, and at most twice as many.
-const most_requests = 4
+// backlog is small, a survivor waits through this many calls, and at most twice as many.
+const most_calls = 4
 
 pub type Pace {
   nursery_words: Size,
@@ -22,8 +22,8 @@ pub type Pace {
   pub readonly low_words: Size = 0,
   // Objects lie in the order of their birth, and this many of the newest words wait to become old.
   wait_words: Size = 0,
-  // The objects before `elders_end` have lasted through this many requests.
-  requests: Int = 0,
+  // The objects before `elders_end` have lasted through this many calls.
+  calls: Int = 0,
   elders_end: Address = first_address,
 }
 
@@ -52,7 +52,7 @@ pub fn Pace.start_waiting(edit self, spare_words: Size) {
 }
 
 // Notes that a caller has asked for a young collection.
-pub fn Pace.count_request(edit self) { @requests += 1 }
+pub fn Pace.count_call(edit self) { @calls += 1 }
 
 pub fn Pace.relocate(edit self, marks: Marks) { @elders_end = marks.destination(@elders_end) }
 
@@ -60,9 +60,9 @@ pub fn Pace.relocate(edit self, marks: Marks) { @elders_end = marks.destination(
 // old, if any do.
 pub fn Pace.advance(edit self, marks: Marks, backlog: Int, spare_words: Size) -> Address? {
   ripe_end = marks.destination(u32(max(Int(marks.end) - @wait_words, marks.start)))
-  if backlog <= small_backlog { @requests = 0 }
-  if @requests >= most_requests {
-    @requests = 0
+  if backlog <= small_backlog { @calls = 0 }
+  if @calls >= most_calls {
+    @calls = 0
     return max(ripe_end, replace(edit @elders_end, marks.destination(marks.end)))
   }
 

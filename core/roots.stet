@@ -5,7 +5,7 @@
 import ../ideal/holds { Hold, Holds, Ticket }
 import ./graph { Graph }
 import ./layout { Address, nowhere }
-import ./marks { Marks, Scope, old_objects_stay, order_is_kept, source_undoes_rank }
+import ./marks { Marks, Scope, old_objects_stay, order_is_kept }
 import ./places { Places }
 import ./saved/tables { SavedRoots }
 import ./tracer { Tracer }

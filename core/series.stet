@@ -5,7 +5,7 @@
 // cores get the words ready for it, a stretch at a time.
 import ./digest { scrambled }
 import ./layout { Address, Shape, is_wide, links_in, many_numbers, narrow_number, numbers_in }
-import ./marks { Marks, stretch_blocks, stretch_words }
+import ./marks { Marks, stretch_words }
 import ./weak { WeakLinks }
 import ./words { Words }
 

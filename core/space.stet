@@ -1,14 +1,13 @@
 // The memory that objects live in. They lie end to end in the order of their birth, and all the
 // free words are after them:
 //
-//     first_address      young_start        top        limit
+//     first_address      young_start        top        nursery_end
 //     | old objects      | young objects    | nursery  | other free words |
 import ../ideal/objects { IdSet, Link, Objects }
 import ./graph { Graph }
 import ./layout { Address, Shape, first_address, nowhere }
 import ./marks {
-  Marks, Scope, early_words_stay, edges_stay_edges, old_objects_stay, order_is_kept,
-  source_undoes_rank,
+  Marks, Scope, edges_stay_edges, old_objects_stay, order_is_kept, source_undoes_rank,
 }
 import ./places { Places, addresses_are_found, earlier_objects_differ, freed_id, words_of_object }
 import ./saved/objects as saved_objects { SavedObjects }
@@ -25,7 +24,7 @@ pub type Space {
   pub readonly capacity: Size,
   pub readonly young_start: Address = first_address,
   pub readonly top: Address = first_address,
-  limit: Address = first_address,
+  nursery_end: Address = first_address,
   // Has each link of an old object that leads to a young one, whether it's strong or weak. A link
   // that has been emptied and set again is here twice, until the list is next tidied.
   remembered: List<Address> = [],
@@ -34,8 +33,8 @@ pub type Space {
   pub readonly objects: ProofOnly<Objects> = proof_only(Objects {}),
 }
   claim @words.is_valid() and @top == @words.places.top()
-  claim first_address <= @young_start <= @top <= @limit <= @words.low.size and @limit < @weak.room()
-  claim @words.low.size <= first_address + @capacity
+  claim first_address <= @young_start <= @top <= @nursery_end <= @words.low.size
+  claim @words.low.size <= first_address + @capacity and @nursery_end < @weak.room()
   claim @words.places.object_of(@young_start) == @young_start
   claim has_sound_links(@words, @weak)
   claim holds_objects(@words, @weak, @objects)
@@ -114,7 +113,7 @@ pub fn Space.load(saved: SavedObjects, capacity: Size) -> Space {
   space.prepare(saved.size())
   while space.top < saved.top {
     invariant space.has_shapes_of(saved) and space.has_numbers_of(saved, space.top)
-    invariant space.limit == saved.top and space.capacity == capacity
+    invariant space.nursery_end == saved.top and space.capacity == capacity
 
     space.load_object(saved)
   }
@@ -139,7 +138,7 @@ pub fn Space.load(saved: SavedObjects, capacity: Size) -> Space {
 inline fn Space.load_object(edit self, saved: SavedObjects) {
   proved require @has_shapes_of(saved)
     and @has_numbers_of(saved, @top)
-    and @top < saved.top == @limit
+    and @top < saved.top == @nursery_end
   claim @has_shapes_of(saved) and @has_numbers_of(saved, @top) and @top > old @top
 
   shape = saved.shape(@top)
@@ -232,15 +231,15 @@ pub fn Space.used_words(self) -> Int { Int(@top) - first_address }
 pub fn Space.free_words(self) -> Int { @capacity - @used_words() }
 
 // The words that can be allocated without calling `prepare` again.
-pub fn Space.ready_words(self) -> Int { Int(@limit) - @top }
+pub fn Space.ready_words(self) -> Int { Int(@nursery_end) - @top }
 
 pub fn Space.prepare(edit self, words: Size) {
   require words <= @free_words()
-  claim @places() == (old self).places() and @limit == @top + words
+  claim @places() == (old self).places() and @nursery_end == @top + words
 
   if @top + words > @words.low.size { @enlarge(@used_words() + words) }
-  @limit = u32(@top + words)
-  @weak.cover(@limit)
+  @nursery_end = u32(@top + words)
+  @weak.cover(@nursery_end)
 }
 
 // Memory that the process has used before has to be cleared, which takes a time that goes by its
@@ -478,7 +477,7 @@ pub fn Space.compact(edit self, marks: Marks) {
   proof young_links_are_followed(before, @words, @remembered, marks)
   @young_start = marks.destination(@young_start)
   @top = marks.destination(marks.end)
-  @limit = @top
+  @nursery_end = @top
 }
 
 // Follows the links that move, and forgets those that are freed.

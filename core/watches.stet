@@ -37,8 +37,8 @@ pub type Watches {
   tracked: List<Size> = [],
   canceled: Int = 0,
   last_serial: Int = 0,
-  // Only a watch with a later serial than this can be on a young object.
-  promoted_serial: Int = 0,
+  // A watch is recent if its serial is later than this. No other can be on a young object.
+  recent_after: Int = 0,
   pub readonly requests: ProofOnly<Requests> = proof_only(Requests {}),
 }
   // The entries are in the order in which they were added, and no serial is used twice.
@@ -49,7 +49,7 @@ pub type Watches {
   claim @canceled == @entries.count(entry => entry.is_canceled)
   claim lists_targets(@tracked, @entries)
   // The entries that aren't canceled are exactly the ideal heap's waiting watches.
-  claim @requests.all.size == @last_serial and @promoted_serial <= @last_serial
+  claim @requests.all.size == @last_serial and @recent_after <= @last_serial
   claim every entry in @entries {
     request = @requests.at(entry.serial)
     entry.serial > 0 and request.tag == entry.tag and request.is_waiting == not entry.is_canceled
@@ -88,13 +88,13 @@ pub spec fn Watches.point_into(self, places: Places) -> Bool {
 // Only a recent watch is on a young object.
 pub spec fn Watches.know_young(self, young_start: Int) -> Bool {
   every entry in @entries {
-    entry.is_canceled or entry.serial > @promoted_serial or entry.target < young_start
+    entry.is_canceled or entry.serial > @recent_after or entry.target < young_start
   }
 }
 
 // No watch has been added or restored, and none has another target.
 pub spec fn Watches.are_among(self, before: Watches) -> Bool {
-  @promoted_serial == before.promoted_serial and every entry in @entries {
+  @recent_after == before.recent_after and every entry in @entries {
     @requests.at(entry.serial).object == before.requests.at(entry.serial).object
       and any earlier in before.entries {
         earlier.serial == entry.serial
@@ -130,7 +130,7 @@ pub fn Watches.load(saved: SavedWatches, places: ProofOnly<Places>) -> Watches {
 
   tracked = positions_with_targets(entries)
   requests: ProofOnly<Requests> = proof_only(saved.requests(places))
-  Watches { entries, tracked, last_serial: saved.made, promoted_serial: saved.made, requests }
+  Watches { entries, tracked, last_serial: saved.made, recent_after: saved.made, requests }
 }
 
 pub fn Watches.add(edit self, target: Address, tag: Int, places: ProofOnly<Places>) -> Watch {
@@ -237,7 +237,7 @@ pub fn Watches.relocate(edit self, marks: Marks, scope: Scope, places: ProofOnly
 
 // Where the recent watches start in `tracked`.
 fn Watches.first_recent(self) -> Int {
-  @tracked.partition_point(at => @entries[at].serial <= @promoted_serial)
+  @tracked.partition_point(at => @entries[at].serial <= @recent_after)
 }
 
 pub fn Watches.backlog(self) -> Int { @tracked.size - @first_recent() }
@@ -249,12 +249,12 @@ pub fn Watches.trim_backlog(edit self, young_start: Address) {
   for step in @first_recent()..@tracked.size {
     entry = @entries[@tracked[step]]
     if entry.target >= young_start {
-      @promoted_serial = entry.serial - 1
+      @recent_after = entry.serial - 1
       return
     }
   }
 
-  @promoted_serial = @last_serial
+  @recent_after = @last_serial
 }
 
 // Removes the watches whose objects have been freed, and returns their notices, oldest watch first.

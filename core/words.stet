@@ -5,8 +5,7 @@ import ./layout {
   many_numbers, narrow_number, numbers_in, wide_number, widened,
 }
 import ./marks {
-  Marks, early_words_stay, moved_is_valid, object_moves_whole, order_is_kept, run_moves_whole,
-  stretch_words,
+  Marks, moved_is_valid, object_moves_whole, order_is_kept, run_moves_whole, stretch_words,
 }
 import ./places { Places, freed_id }
 

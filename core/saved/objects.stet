@@ -16,8 +16,8 @@ pub spec fn SavedObjects.word_at(self, address: Int) -> Int {
   @row.word_at(address - first_address)
 }
 
-pub spec fn SavedObjects.link_count(self, object: Int) -> Int { links_in(@row, object) }
-pub spec fn SavedObjects.number_count(self, object: Int) -> Int { numbers_in(@row, object) }
+pub spec fn SavedObjects.link_count(self, object: Int) -> Int { saved_link_count(@row, object) }
+pub spec fn SavedObjects.number_count(self, object: Int) -> Int { saved_number_count(@row, object) }
 
 pub spec fn SavedObjects.target_of(self, object: Int, index: Int) -> Int {
   opaque
@@ -34,7 +34,8 @@ pub spec fn SavedObjects.number(self, object: Int, index: Int) -> Int {
   @word_at(object + 1 + @link_count(object) + index)
 }
 
-spec fn links_in(row: Row, object: Int) -> Int {
+// A save's header has 32 bits for each count, unlike the one in memory.
+spec fn saved_link_count(row: Row, object: Int) -> Int {
   opaque
 
   claim 0 <= result < 1 << 32
@@ -42,7 +43,7 @@ spec fn links_in(row: Row, object: Int) -> Int {
   low_half(row.word_at(object - first_address))
 }
 
-spec fn numbers_in(row: Row, object: Int) -> Int {
+spec fn saved_number_count(row: Row, object: Int) -> Int {
   opaque
 
   claim 0 <= result < 1 << 32
@@ -55,7 +56,7 @@ spec fn lie_end_to_end(row: Row, starts: [u64], end: Int) -> Bool {
   is_set(starts, nowhere)
     and (end == first_address or is_set(starts, first_address))
     and every object: Int {
-      next = object + 1 + links_in(row, object) + numbers_in(row, object)
+      next = object + 1 + saved_link_count(row, object) + saved_number_count(row, object)
       if object != nowhere and is_set(starts, object) {
         next <= end
           and (next == end or is_set(starts, next))
@@ -126,7 +127,8 @@ pub inline fn SavedObjects.shape(self, object: Int) -> Shape {
 
 inline fn shape_in(row: Row, object: Int) -> Shape {
   proved require first_address <= object <= row.size()
-  claim result.links == links_in(row, object) and result.numbers == numbers_in(row, object)
+  claim result.links == saved_link_count(row, object)
+    and result.numbers == saved_number_count(row, object)
 
   header = row.at(object - first_address)
   Shape { links: low_half(header), numbers: high_half(header) }
