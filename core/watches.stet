@@ -110,11 +110,6 @@ pub spec fn are_due(notices: [Notice], requests: Requests, alive: IdSet) -> Bool
     and every notice in notices { notice.tag == requests.at(notice.watch.serial).tag }
 }
 
-// Whether a watch has been neither canceled nor delivered. Its object plays no part in that.
-pub spec fn Watches.is_waiting(self, watch: Watch) -> Bool {
-  any entry in @entries { entry.serial == watch.serial and not entry.is_canceled }
-}
-
 pub fn Watches.new() -> Watches { Watches {} }
 
 // None of the watches is recent, so their objects have to be old.
@@ -134,9 +129,6 @@ pub fn Watches.load(saved: SavedWatches, places: ProofOnly<Places>) -> Watches {
 }
 
 pub fn Watches.add(edit self, target: Address, tag: Int, places: ProofOnly<Places>) -> Watch {
-  claim result.serial > old @last_serial
-  claim @entries
-    == old @entries + [Entry { serial: result.serial, tag, target, is_canceled: false }]
   claim serial_of(result) == (old @requests).next_serial()
   claim @requests == (old @requests).with_watch(places.id(target), tag)
 
@@ -154,11 +146,6 @@ pub fn Watches.watch_from(self, number: Int) -> Watch? {
 // Returns whether the watch was still waiting. That mustn't depend on whether its object has been
 // freed.
 pub fn Watches.cancel(edit self, watch: Watch) -> Bool {
-  claim result == (old self).is_waiting(watch)
-  claim every other: Watch {
-    @is_waiting(other) == (other != watch and (old self).is_waiting(other))
-  }
-
   claim result == (old @requests).at(serial_of(watch)).is_waiting
   claim @requests == (old @requests).without(serial_of(watch)) and @are_among(old self)
 
@@ -266,26 +253,6 @@ pub fn Watches.take_notices(edit self, alive: ProofOnly<IdSet>) -> List<Notice> 
 
   claim are_due(result, old @requests, alive)
   claim @requests == (old @requests).without_due(alive) and @are_among(old self)
-
-  claim every j in 0..result.size {
-    every i in 0..j { result[i].watch.serial < result[j].watch.serial }
-  }
-
-  claim every notice in result {
-    (old self).is_waiting(notice.watch) and not @is_waiting(notice.watch)
-  }
-
-  claim every entry in old @entries {
-    if not entry.is_canceled {
-      if entry.target == nowhere {
-        any notice in result {
-          notice.watch.serial == entry.serial and notice.tag == entry.tag
-        }
-      } else {
-        @entries.has(entry)
-      }
-    }
-  }
 
   notices = @entries
     .filter(entry => entry.target == nowhere and not entry.is_canceled)
