@@ -302,7 +302,9 @@ fn ScriptHeap.free_young_garbage(edit self, limit: Limit) {
 
   @trim_backlog()
   backlog = @space.backlog() + @roots.backlog() + @watches.backlog()
-  if @pace.advance(marks, backlog, @spare_words(limit)) is some(end) { @promote(end) }
+  promotion_end = @pace.promotion_end(backlog, @spare_words(limit))
+  @pace.update_round(backlog, @space.top)
+  if promotion_end is some(end) { @promote(end) }
 }
 
 // Frees every object that no script could observe again. A console may call this whenever it likes.
@@ -321,8 +323,7 @@ fn ScriptHeap.free_old_garbage(edit self, limit: Limit) {
   claim @ideal() == (old self).ideal() and @space.used_words() == @ideal().needed_words()
 
   @free_all_garbage()
-  @pace.start_waiting(@spare_words(limit))
-  @pace.reset_low_words(@space.free_words())
+  @pace.start_waiting(@spare_words(limit), @space.free_words())
 }
 
 fn ScriptHeap.free_all_garbage(edit self) {
@@ -413,7 +414,7 @@ fn ScriptHeap.free_unmarked(edit self, marks: Marks, scope: Scope) {
 
   @roots.relocate(marks, scope, @space.words.places)
   @watches.relocate(marks, scope, @space.words.places)
-  @pace.relocate(marks)
+  @pace.age_survivors(marks)
   @space.compact(marks)
 
   // Otherwise the next allocation would find no room ready, and look at the same survivors again.
