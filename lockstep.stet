@@ -4,6 +4,8 @@
 // It collects in two ways. A private collection happens whenever one console needs it, and keeps
 // everything that a script could still observe, even through weak links. A checkpoint happens at a
 // point that all consoles agree on, and is the only time when a script can see an object die.
+//
+// This file has the public calls and their claims. core/collector.stet has the collections' steps.
 
 pub module
 
@@ -24,7 +26,7 @@ import ./core/words
 import ./ideal/heap { IdealHeap }
 import ./ideal/objects { IdSet, Link }
 
-part proofs/laws, proofs/lockstep
+part core/collector, proofs/laws, proofs/lockstep
 
 pub type Root = roots.Root
 pub type Watch = watches.Watch
@@ -106,20 +108,6 @@ pub inline fn ScriptHeap.allocate(edit self, links: Size = 0, numbers: Size = 0)
   proof nothing_observable_is_missing(self)
   object = @space.allocate(Shape { links: u32(links), numbers: u32(numbers) })
   @roots.add(object, @space.words.places)
-}
-
-fn ScriptHeap.make_room(edit self, size: Int) {
-  claim @ideal() == (old self).ideal()
-  claim if fails {
-    @ideal().needed_words() + size > @capacity()
-  } else {
-    size <= @space.ready_words()
-  }
-
-  if @space.top > @space.young_start { @free_young_garbage(Int.max_value()) }
-  if @space.free_words() < max(size, @pace.low_words) { @free_old_garbage(Int.max_value()) }
-  if @space.free_words() < size { fail OutOfMemory {} }
-  @space.prepare(min(size + @pace.window_words(), @space.free_words()))
 }
 
 // Gives up a root. Each one that a call returns has to be released, or its object never dies.
@@ -278,33 +266,9 @@ pub fn ScriptHeap.collect_young(edit self) {
   claim @ideal() == (old self).ideal()
   claim Space.clear_weak_links never called and Watches.take_notices never called
 
-  @collect_young_under(Int.max_value())
-}
-
-fn ScriptHeap.collect_young_under(edit self, limit: Limit) {
-  claim @ideal() == (old self).ideal()
-
   @pace.count_call()
-  @free_young_garbage(limit)
-}
-
-// `limit` bounds the spare room, as the heap's size does.
-fn ScriptHeap.spare_words(self, limit: Limit) -> Size {
-  min(@space.free_words(), max(limit / word_bytes - @space.used_words(), 0))
-}
-
-fn ScriptHeap.free_young_garbage(edit self, limit: Limit) {
-  claim @ideal() == (old self).ideal()
-
-  marks = @mark_observable(:young)
-  @free_unmarked(marks, :young)
-  @young_collections += 1
-
-  @trim_backlog()
-  backlog = @space.backlog() + @roots.backlog() + @watches.backlog()
-  promotion_end = @pace.promotion_end(backlog, @spare_words(limit))
-  @pace.update_round(backlog, @space.top)
-  if promotion_end is some(end) { @promote(end) }
+  @run_young_collection()
+  @promote_if_due(spare_words: @space.free_words())
 }
 
 // Frees every object that no script could observe again. A console may call this whenever it likes.
@@ -312,26 +276,8 @@ pub fn ScriptHeap.collect(edit self) {
   claim @ideal() == (old self).ideal() and @space.used_words() == @ideal().needed_words()
   claim Space.clear_weak_links never called and Watches.take_notices never called
 
-  @free_all_garbage()
+  @run_full_collection()
   @promote_all()
-}
-
-// The full collection for when old objects have filled the heap, or the room under `limit`. It
-// leaves the young ones young. If it made a temporary old, then once that had died it would keep
-// all that it led to, which for a queue is every later event, and cause the next such collection.
-fn ScriptHeap.free_old_garbage(edit self, limit: Limit) {
-  claim @ideal() == (old self).ideal() and @space.used_words() == @ideal().needed_words()
-
-  @free_all_garbage()
-  @pace.start_waiting(@spare_words(limit), @space.free_words())
-}
-
-fn ScriptHeap.free_all_garbage(edit self) {
-  claim @ideal() == (old self).ideal() and @space.used_words() == @ideal().needed_words()
-
-  @finish_full_collection(@mark_observable(:full), proof_only(@ideal().observable()))
-  proof words_add_up(@space, @ideal().observable())
-  @full_collections += 1
 }
 
 // Frees every object that strong links don't lead to from a root, and clears the weak links to
@@ -346,7 +292,8 @@ pub fn ScriptHeap.checkpoint(edit self) -> List<Notice> {
   alive: ProofOnly<IdSet> = proof_only(before.alive())
   marks = @mark_alive()
   @space.clear_weak_links(marks, alive)
-  @finish_full_collection(marks, alive)
+  proof survivors_are_kept(@space, marks, alive)
+  @compact(marks, :full)
   @promote_all()
   @watches.take_notices(alive)
 }
@@ -364,96 +311,10 @@ pub fn ScriptHeap.checkpoint_if_over(edit self, limit: Limit) -> List<Notice>? {
     @ideal() == before
   }
 
-  // Garbage differs between consoles, so it must never be what tips a heap over the limit. It's
-  // only freed if it might be, and the young garbage goes first, since that's cheap.
-  if @used_bytes() > limit { @collect_young_under(limit) }
-  if @used_bytes() > limit { @free_old_garbage(limit) }
+  // Garbage differs between consoles, so it must never be what tips a heap over the limit.
+  @collect_down_to(limit)
   proof nothing_observable_is_missing(self)
   if @used_bytes() > limit { @checkpoint() } else { none }
-}
-
-fn ScriptHeap.tracer_for(self, scope: Scope, follows_weak: ProofOnly<Bool>) -> Tracer {
-  spec start = @space.start_of(scope)
-
-  claim result.is_on_track() and result.graph == @graph(start, follows_weak)
-  claim result.marks.start == start and @roots.are_found(result)
-  claim every slot in 0..start {
-    if @space.places().is_link(slot) { result.has_found(@space.words.low_at(slot)) }
-  }
-
-  proof graph_is_valid(self, start, follows_weak)
-  var tracer =
-    Tracer.new(@space.start_of(scope), @space.top, proof_only(@graph(start, follows_weak)))
-  @roots.offer_to(edit tracer, scope)
-  @space.offer_to(edit tracer)
-  tracer
-}
-
-fn ScriptHeap.mark_observable(self, scope: Scope) -> Marks {
-  claim result.start == @space.start_of(scope) and @is_marked_by(result, follows_weak: true)
-
-  marks =
-    @tracer_for(scope, follows_weak: proof_only(true)).mark_observable(@space.words, @space.weak)
-  proof marks_are_exact(self, marks, true)
-  marks
-}
-
-fn ScriptHeap.mark_alive(self) -> Marks {
-  claim result.start == first_address and @is_marked_by(result, follows_weak: false)
-
-  tracer = @tracer_for(:full, follows_weak: proof_only(false))
-  marks = tracer.mark_reachable(@space.words, @space.weak)
-  proof marks_are_exact(self, marks, false)
-  marks
-}
-
-fn ScriptHeap.free_unmarked(edit self, marks: Marks, scope: Scope) {
-  proved require @space.is_closed(marks, true) and @roots.are_marked(marks)
-  proved require marks.start == @space.start_of(scope)
-  claim @ideal() == (old self).ideal() and @space.places() == marks.moved((old @space).places())
-
-  @roots.relocate(marks, scope, @space.words.places)
-  @watches.relocate(marks, scope, @space.words.places)
-  @pace.age_survivors(marks)
-  @space.compact(marks)
-
-  // Otherwise the next allocation would find no room ready, and look at the same survivors again.
-  @space.prepare(min(@pace.window_words(), @space.free_words()))
-}
-
-// Spares later young collections the links, roots and watches that lead to no young object.
-fn ScriptHeap.trim_backlog(edit self) {
-  claim @ideal() == (old self).ideal() and @space.places() == (old @space).places()
-
-  @space.trim_backlog()
-  @roots.trim_backlog(@space.young_start)
-  @watches.trim_backlog(@space.young_start)
-}
-
-// Makes the objects that start before `end` old.
-fn ScriptHeap.promote(edit self, end: Address) {
-  claim @ideal() == (old self).ideal() and @space.places() == (old @space).places()
-
-  @space.promote(end)
-  @trim_backlog()
-}
-
-fn ScriptHeap.promote_all(edit self) {
-  claim @ideal() == (old self).ideal() and @space.places() == (old @space).places()
-
-  @promote(@space.top)
-  @pace.reset_low_words(@space.free_words())
-}
-
-fn ScriptHeap.finish_full_collection(edit self, marks: Marks, kept: ProofOnly<IdSet>) {
-  proved require marks.start == first_address
-    and @space.is_closed(marks, true)
-    and @roots.are_marked(marks)
-  proved require @space.has_marked(kept, marks) and @space.holds_all(kept)
-  claim @ideal() == (old self).ideal() and @space.holds_just(kept)
-
-  proof survivors_are_kept(@space, marks, kept)
-  @free_unmarked(marks, :full)
 }
 
 // A hash of all that a script could observe: the roots, the objects that any links lead to from

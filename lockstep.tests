@@ -5,7 +5,7 @@ test "long-lived objects, roots and watches aren't looked at by every young coll
   for tag in 0..10_000 { _ = heap.watch(heap.allocate(numbers: 1), tag) }
   heap.collect_young()
   expect heap.full_collections == 0
-  expect heap.space.backlog() + heap.roots.backlog() + heap.watches.backlog() <= 100 / 8
+  expect heap.backlog() <= 100 / 8
 }
 
 test "old garbage is freed before it squeezes the nursery" {
@@ -79,14 +79,21 @@ test "old garbage costs a full collection each time that it fills the room under
   expect heap.full_collections == 10
 }
 
+// Makes the heap need a full collection, by asking for more than it has.
+fn run_short(edit heap: ScriptHeap) {
+  before = heap.full_collections
+  expect heap.allocate(numbers: heap.space.capacity) fails OutOfMemory {}
+  expect heap.full_collections == before + 1
+}
+
 test "a full collection that the heap needs leaves young objects young, with their links" {
-  var heap = ScriptHeap.new(1000)
+  var heap = ScriptHeap.new(2000)
   (garbage, holder) = (heap.allocate(links: 100), heap.allocate(links: 1))
   heap.collect()
   young = heap.allocate()
   for object in [garbage, holder] { heap.set_link(object, 0, young) }
   for object in [garbage, young] { heap.release(object) }
-  heap.free_old_garbage(Int.max_value())
+  run_short(edit heap)
 
   heap.collect_young()
   expect heap.used_bytes() == 24
@@ -126,7 +133,7 @@ test "after ten frames, what lasts costs a young collection little, whatever the
   has_limit: Bool,
 ) {
   var heap = ScriptHeap.new(1 << 23, nursery)
-  if has_been_full { heap.free_old_garbage(Int.max_value()) }
+  if has_been_full { run_short(edit heap) }
   holder = heap.allocate(links: 10_000)
   if lasting != :objects { heap.collect() }
   object = heap.allocate()
@@ -145,7 +152,7 @@ test "after ten frames, what lasts costs a young collection little, whatever the
     if has_limit { expect heap.checkpoint_if_over(limit) is none } else { heap.collect_young() }
   }
 
-  expect heap.space.backlog() + heap.roots.backlog() + heap.watches.backlog() < 100
+  expect heap.backlog() < 100
 }
 
 test "a young collection that's asked for isn't repeated by the next allocation" {
@@ -158,7 +165,7 @@ test "a young collection that's asked for isn't repeated by the next allocation"
 
 test "a heap that has been full still collects within sixteen nurseries, to keep pauses short" {
   var heap = ScriptHeap.new(1 << 20, nursery: 800)
-  heap.free_old_garbage(Int.max_value())
+  run_short(edit heap)
   for _ in 0..100_000 {
     _ = heap.allocate()
     expect heap.space.backlog() <= (16 + 8) * 100 + 1
