@@ -3,6 +3,8 @@
 //
 //     first_address      young_start        top        nursery_end
 //     | old objects      | young objects    | nursery  | other free words |
+//
+// loading.stet fills one from a save, and remembered.stet lists its links from old to young.
 import ../ideal/objects { IdSet, Link, Objects }
 import ./graph { Graph }
 import ./layout { Address, Shape, first_address, nowhere }
@@ -10,6 +12,7 @@ import ./marks {
   Marks, Scope, edges_stay_edges, old_objects_stay, order_is_kept, source_undoes_rank,
 }
 import ./places { Places, addresses_are_found, earlier_objects_differ, freed_id, words_of_object }
+import ./remembered { RememberedLinks, are_survivors }
 import ./saved/objects as saved_objects { SavedObjects }
 import ./tracer { Tracer }
 import ./weak { WeakLinks }
@@ -25,10 +28,7 @@ pub type Space {
   pub readonly young_start: Address = first_address,
   pub readonly top: Address = first_address,
   nursery_end: Address = first_address,
-  // Has each link of an old object that leads to a young one, whether it's strong or weak. A link
-  // that has been emptied and set again is here twice, until the list is next tidied.
-  remembered: List<Address> = [],
-  tidy_size: Size = smallest_tidy_size,
+  remembered: RememberedLinks = RememberedLinks.new(),
   // Every object that there has ever been. Memory holds some of them.
   pub readonly objects: ProofOnly<Objects> = proof_only(Objects {}),
 }
@@ -38,7 +38,7 @@ pub type Space {
   claim @words.places.object_of(@young_start) == @young_start
   claim has_sound_links(@words, @weak)
   claim holds_objects(@words, @weak, @objects)
-  claim remembers_young_links(@words, @young_start, @remembered)
+  claim @remembered.know_young(@words, @young_start)
 
 // No link dangles, and only a link can be weak.
 spec fn has_sound_links(words: Words, weak: WeakLinks) -> Bool {
@@ -69,20 +69,8 @@ spec fn holds_objects(words: Words, weak: WeakLinks, objects: Objects) -> Bool {
   }
 }
 
-spec fn remembers_young_links(words: Words, young_start: Int, remembered: [Address]) -> Bool {
-  opaque
-  (every slot in remembered { slot < young_start and words.places.is_link(slot) })
-    and every slot: Address {
-      if words.places.is_link(slot) and slot < young_start <= words.low_at(slot) {
-        remembered.has(slot)
-      }
-    }
-}
-
 pub spec fn Space.places(self) -> Places { @words.places }
 pub spec fn Space.id(self, object: Int) -> Int { @words.places.id(object) }
-
-const smallest_tidy_size = 16_384
 
 // 4 MB. The memory for twice this takes a millisecond or two to copy.
 const most_copied_words = 512 * 1024
@@ -170,31 +158,16 @@ pub inline fn Space.set_link(
     == (old @objects).with_link(@id(object), index, Link { target: @id(target), is_weak })
 
   slot = @words.link_slot(object, index)
-  if object < @young_start <= target and @words.low[slot] < @young_start { @remember(u32(slot)) }
+  if object < @young_start <= target and @words.low[slot] < @young_start {
+    @remembered.add(u32(slot))
+  }
+
   @words.low[slot] = target
   @weak.set(slot, is_weak)
 
   spec link = Link { target: @words.places.id(target), is_weak }
   @objects = proof_only(@objects.with_link(@words.places.id(object), index, link))
   proof link_is_set(old self, @words, @weak, slot, target, is_weak)
-}
-
-fn Space.remember(edit self, slot: Address) {
-  proved require slot < @young_start and @places().is_link(slot)
-  claim every other: Address {
-    @remembered.has(other) == (other == slot or (old @remembered).has(other))
-  }
-
-  @remembered.push(slot)
-  if @remembered.size >= @tidy_size { @tidy() }
-}
-
-fn Space.tidy(edit self) {
-  claim every slot: Address { @remembered.has(slot) == (old @remembered).has(slot) }
-
-  @remembered.sort_by_int(at => at)
-  @remembered.dedup()
-  @tidy_size = max(2 * @remembered.size, smallest_tidy_size)
 }
 
 pub fn Space.start_of(self, scope: Scope) -> Address {
@@ -217,69 +190,24 @@ pub fn Space.offer_to(self, edit tracer: Tracer) {
     if @places().is_link(slot) { tracer.has_found(@words.low_at(slot)) }
   }
 
-  if tracer.marks.covers_whole_heap() { return }
-  for at, slot in @remembered {
-    invariant tracer.follows(old tracer)
-    invariant every earlier in 0..at { tracer.has_found(@words.low_at(@remembered[earlier])) }
-
-    tracer.reach(@words.low[slot])
-  }
+  if not tracer.marks.covers_whole_heap() { @remembered.offer_to(edit tracer, @words) }
 }
 
 // How many words the next collection of the young objects will look at, if it comes now.
-pub fn Space.backlog(self) -> Int { Int(@top) - @young_start + @remembered.size }
+pub fn Space.backlog(self) -> Int { Int(@top) - @young_start + @remembered.backlog() }
 
-// Forgets the links that no longer lead to a young object. Repeats are only worth sorting out once
-// they could outweigh the young objects.
-pub fn Space.trim_backlog(edit self) {
-  @remembered.retain(slot => @words.low[slot] >= @young_start)
-  if @remembered.size > @top - @young_start { @tidy() }
-}
+pub fn Space.trim_backlog(edit self) { @remembered.trim_backlog(@words, @young_start, @top) }
 
 // Makes the objects that start before `end` old.
 pub fn Space.promote(edit self, end: Address) {
   claim @young_start >= old @young_start and if end >= @top { @young_start == @top }
 
   if end < @top {
-    @young_start = list_links_past(edit @remembered, @words, @young_start, end)
+    @young_start = @remembered.add_links_past(@words, @young_start, end)
   } else {
     @young_start = @top
     @remembered.clear()
-    @tidy_size = smallest_tidy_size
   }
-}
-
-// Goes through the objects that start in `start..end`, and lists their links that lead to `end` or
-// beyond. Returns where the next object starts.
-fn list_links_past(
-  edit slots: List<Address>,
-  words: Words,
-  start: Address,
-  end: Address,
-) -> Address {
-  proved require words.is_valid() and words.places.object_of(start) == start
-  proved require max(start, end) <= words.places.top()
-  claim max(start, end) <= result <= words.places.top() and words.places.object_of(result) == result
-  claim has_links_added(slots, old slots, words, start, result, end)
-
-  var object = start
-  while object < end {
-    invariant start <= object <= words.places.top() and words.places.object_of(object) == object
-    invariant has_links_added(slots, old slots, words, start, object, end)
-
-    proof words_of_object(words.places, object)
-    shape = words.shape(object)
-    first = Int(object) + 1
-    for index, target in words.low[first..first + shape.links] {
-      invariant has_links_added(slots, old slots, words, start, first + index, end)
-
-      if target >= end { slots.push(u32(first + index)) }
-    }
-
-    object = u32(object + shape.words())
-  }
-
-  object
 }
 
 // No link of a marked object leads to an unmarked one, unless it's weak and those aren't followed.
@@ -330,9 +258,9 @@ pub fn Space.compact(edit self, marks: Marks) {
 
   spec before = self
   if marks.covers_whole_heap() {
-    move_remembered(edit @remembered, marks)
+    @remembered.relocate(marks)
   } else {
-    relink_remembered(edit @words, @remembered, marks)
+    @remembered.relink(edit @words, marks)
   }
 
   spec relinked = @words
@@ -345,32 +273,4 @@ pub fn Space.compact(edit self, marks: Marks) {
   @young_start = marks.destination(@young_start)
   @top = marks.destination(marks.end)
   @nursery_end = @top
-}
-
-// Follows the links that move, and forgets those that are freed.
-fn move_remembered(edit remembered: List<Address>, marks: Marks) {
-  proved require marks.is_planned()
-  claim are_survivors(remembered, old remembered, marks)
-
-  remembered.retain(slot => marks.has(slot))
-  spec kept = remembered
-  for at in 0..remembered.size {
-    invariant every other, slot in remembered {
-      slot == if other < at { marks.rank(kept[other]) } else { kept[other] }
-    }
-
-    remembered[at] = marks.destination(remembered[at])
-  }
-}
-
-// Every link is read before any is written, so one that's listed twice only moves once.
-simd fn relink_remembered(edit words: Words, remembered: [Address], marks: Marks) {
-  proved require marks.is_planned()
-  claim every word: Address {
-    low = (old words).low_at(word)
-    words.low_at(word) == if remembered.has(word) { marks.rank(low) } else { low }
-  }
-
-  targets = remembered.map(slot => marks.destination(words.low[slot]))
-  for at, slot in remembered { words.low[slot] = targets[at] }
 }

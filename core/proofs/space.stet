@@ -14,7 +14,7 @@ proof fn object_is_added(before: Space, words: Words, shape: Shape) {
 
   claim has_sound_links(words, before.weak)
   claim holds_objects(words, before.weak, before.objects.with_new(shape.links, shape.numbers))
-  claim remembers_young_links(words, before.young_start, before.remembered)
+  claim before.remembered.know_young(words, before.young_start)
 }
 
 proof fn number_is_set(before: Space, words: Words, object: Int, index: Int, value: Int) {
@@ -27,7 +27,7 @@ proof fn number_is_set(before: Space, words: Words, object: Int, index: Int, val
     before.weak,
     before.objects.with_number(before.id(object), index, value),
   )
-  claim remembers_young_links(words, before.young_start, before.remembered)
+  claim before.remembered.know_young(words, before.young_start)
 
   words_of_object(words.places, object)
 }
@@ -76,7 +76,7 @@ proof fn dead_links_are_cleared(
 
   claim words.is_valid() and has_sound_links(words, weak)
   claim holds_objects(words, weak, before.objects.without_dead_links(alive))
-  claim remembers_young_links(words, before.young_start, before.remembered)
+  claim before.remembered.know_young(words, before.young_start)
 
   only_links_changed(before.words, words)
 }
@@ -97,7 +97,11 @@ proof fn old_links_are_updated(before: Space, words: Words, marks: Marks) {
   require every word: Address {
     low = before.words.low_at(word)
     words.low_at(word)
-      == if word < marks.start and before.remembered.has(word) { marks.rank(low) } else { low }
+      == if word < marks.start and before.remembered.slots.has(word) {
+        marks.rank(low)
+      } else {
+        low
+      }
   }
 
   claim before.has_old_links_updated(words, marks)
@@ -150,34 +154,22 @@ spec fn Space.has_links_moved(self, words: Words, marks: Marks) -> Bool {
   }
 }
 
-// `moved` has the new places of just those slots that are marked.
-spec fn are_survivors(moved: [Address], slots: [Address], marks: Marks) -> Bool {
-  (every place in moved {
-    any slot in slots { marks.is_marked(slot) and marks.rank(slot) == place }
-  })
-    and every slot in slots {
-      if marks.is_marked(slot) {
-        any place in moved { marks.rank(slot) == place }
-      }
-    }
-}
-
 proof fn young_links_are_followed(
   before: Space,
   words: Words,
-  remembered: [Address],
+  remembered: RememberedLinks,
   marks: Marks,
 ) {
   spec young_start = marks.rank(before.young_start)
 
   require before.is_closed(marks, true), before.has_links_moved(words, marks)
   require if marks.covers_whole_heap() {
-    are_survivors(remembered, before.remembered, marks)
+    are_survivors(remembered.slots, before.remembered.slots, marks)
   } else {
-    remembered == before.remembered
+    remembered.slots == before.remembered.slots
   }
 
-  claim remembers_young_links(words, young_start, remembered)
+  claim remembered.know_young(words, young_start)
   claim first_address <= young_start <= words.places.top()
     and words.places.object_of(young_start) == young_start
 
@@ -185,22 +177,6 @@ proof fn young_links_are_followed(
   source_undoes_rank(marks)
   old_objects_stay(marks, before.places())
   edges_stay_edges(marks, before.places(), before.young_start)
-}
-
-// `slots` is `before` and the links in `from..to` that lead to `end` or beyond.
-spec fn has_links_added(
-  slots: [Address],
-  before: [Address],
-  words: Words,
-  from: Int,
-  to: Int,
-  end: Int,
-) -> Bool {
-  every slot: Address {
-    slots.has(slot)
-      == (before.has(slot)
-        or from <= slot < to and words.places.is_link(slot) and words.low_at(slot) >= end)
-  }
 }
 
 pub proof fn link_is_ideal(space: Space, slot: Int) {
