@@ -4,7 +4,7 @@
 // A digest can only take one word after another, and that's most of a checksum's time. So other
 // cores get the words ready for it, a stretch at a time.
 import ./digest { scrambled }
-import ./layout { Address, Shape, is_wide, links_in, many_numbers, narrow_number, numbers_in }
+import ./layout { Address, Shape, is_wide, narrow_number }
 import ./marks { Marks, stretch_words }
 import ./weak { WeakLinks }
 import ./words { Words }
@@ -83,78 +83,74 @@ simd fn Piece.fill(
     @add_run(words, if from == start { marks.first_object_in(stretch) } else { from }, from, to)
   })
 
-  // Targets' marks are seldom in the cache. In a loop of their own, many are fetched at once.
+  @finish_links(stretch, weak, marks)
+  if form == :scrambled { @scramble() }
+}
+
+// Adds the words in `from..to`, and lists their links for `finish_links`. `first_object` has the
+// first of those words. It may start before them, and the last object may end after them.
+inline fn Piece.add_run(edit self, words: Words, first_object: Int, from: Int, to: Int) {
+  // Each word is taken for a narrow number at first, since vectors do that many at a time. The
+  // headers and the wide numbers are then put right.
+  edit run = @series[@size..@size + to - from]
+  for at, low in words.low[from..to] { run[at] = u64.wrap(narrow_number(low)) }
+
+  // These positions count from the start of the run.
+  edit links = @links[..]
+  var object = first_object - from, link_count = @link_count
+  while object < run.size {
+    shape = words.shape(from + object)
+    (first_link, first_number, end) = (object + 1, object + 1 + shape.links, object + shape.words())
+    if object >= 0 { run[object] = header_word(shape) }
+
+    // Both branches list the same links. Nearly every object takes the first, which is there for
+    // speed: it's one vector write, with no loop whose length the processor has to guess.
+    if object >= 0 and shape.links <= row_size and end <= run.size {
+      edit row = links[link_count..link_count + row_size]
+      for k in 0..row_size { row[k] = u16.wrap(@size + first_link) +% u16(k) }
+      link_count += shape.links
+    } else {
+      for at in max(first_link, 0)..min(first_number, run.size) {
+        links[link_count] = u16(@size + at)
+        link_count += 1
+      }
+    }
+
+    if is_wide(words.low[from + object]) {
+      for at in max(first_number, 0)..min(end, run.size) {
+        run[at] = u64.wrap(words.wide_number_at(from + at))
+      }
+    }
+
+    object = end
+  }
+
+  @link_count = link_count
+  @size += to - from
+}
+
+// Turns each link into its word in the series. Targets' marks are seldom in the cache, and in a
+// loop of their own, many are fetched at once.
+inline fn Piece.finish_links(edit self, stretch: Size, weak: WeakLinks, marks: Marks) {
   edit series = @series[..]
   for at in @links[..@link_count] {
     series[at] = link_word(marks.destination(u32.wrap(series[at])))
   }
 
-  first = marks.destination(start)
+  first = marks.destination(marks.bounds_of(stretch).0)
   weak.each_marked_in(stretch, marks, slot => {
     series[marks.destination(slot) - first] |= weak_flag
   })
-
-  if form == :plain { return }
-  for at in 0..@size by row_size {
-    edit words_in_row = series[at..at + row_size]
-    var row = [u64(0); row_size]
-    for k in 0..row_size { row[k] = words_in_row[k] }
-    for k in 0..row_size { row[k] = scrambled(row[k]) }
-    for k in 0..row_size { words_in_row[k] = row[k] }
-  }
 }
 
-// Adds the words in `from..to`, with their links as they are. `first_object` has the first of them.
-inline fn Piece.add_run(edit self, words: Words, first_object: Int, from: Int, to: Int) {
-  // Each word is taken for a narrow number at first, and the others are then put right.
-  edit run = @series[@size..@size + to - from]
-  lows = words.low[from..to]
-  for at, low in lows { run[at] = u64.wrap(narrow_number(low)) }
-
-  edit links = @links[..]
-  var object = first_object - from, link_count = @link_count
-  while object < run.size {
-    if object >= 0 {
-      header = lows[object]
-      shape = Shape { links: links_in(header), numbers: numbers_in(header) }
-      if shape.links <= row_size
-          and shape.numbers < many_numbers
-          and object + shape.words() <= run.size {
-        run[object] = header_word(shape)
-        edit row = links[link_count..link_count + row_size]
-        for k in 0..row_size { row[k] = u16.wrap(@size + object + 1) +% u16(k) }
-        link_count += shape.links
-        if is_wide(header) {
-          var at = object + 1 + shape.links
-          while at < object + shape.words() {
-            run[at] = u64.wrap(words.wide_number_at(from + at))
-            at += 1
-          }
-        }
-
-        object += shape.words()
-        continue
-      }
-    }
-
-    // This object is large, or only partly in the run.
-    shape = words.shape(from + object)
-    first_number = (object + 1 + shape.links).clamp(0, run.size)
-    if object >= 0 { run[object] = header_word(shape) }
-    for at in max(object + 1, 0)..first_number {
-      links[link_count] = u16(@size + at)
-      link_count += 1
-    }
-
-    if is_wide(words.low[from + object]) {
-      for at in first_number..min(object + shape.words(), run.size) {
-        run[at] = u64.wrap(words.wide_number_at(from + at))
-      }
-    }
-
-    object += shape.words()
+// The three loops are a vector's load, arithmetic and store. A local row of 64 bytes is what has
+// the compiler use AVX-512, and with one plain loop a checksum on one core takes a tenth longer.
+inline fn Piece.scramble(edit self) {
+  for at in 0..@size by row_size {
+    edit words = @series[at..at + row_size]
+    var row = [u64(0); row_size]
+    for k in 0..row_size { row[k] = words[k] }
+    for k in 0..row_size { row[k] = scrambled(row[k]) }
+    for k in 0..row_size { words[k] = row[k] }
   }
-
-  @link_count = link_count
-  @size += to - from
 }
