@@ -320,14 +320,13 @@ pub fn ScriptHeap.checkpoint_if_over(edit self, limit: Limit) -> List<Notice>? {
 // A hash of all that a script could observe: the roots, the objects that any links lead to from
 // them, and the waiting watches. Consoles that were given the same calls get the same checksum.
 pub fn ScriptHeap.checksum(self) -> u64 {
-  // An object is named by where a collection would put it, which is just the total size of the
-  // observable objects that were born before it. Its real address and the garbage play no part.
-  marks = @mark_observable(:full)
   var digest = Digest.new()
-  @roots.each_word(marks, word => digest.add_int(word))
-  @watches.each_word(marks, word => digest.add_int(word))
-  series.each_piece(@space.words, @space.weak, marks, :scrambled, piece => {
-    digest.add_scrambled(piece)
+  series.each_item(@roots, @watches, @space, @mark_observable(:full), :scrambled, item => {
+    match item {
+      :table_word(word) => digest.add_int(word)
+      :object_words(_) => {}
+      :piece(words) => digest.add_scrambled(words)
+    }
   })
 
   digest.finish()
@@ -336,16 +335,16 @@ pub fn ScriptHeap.checksum(self) -> u64 {
 // All that decides later answers, as bytes that any console can load. Consoles that were given the
 // same calls get the same bytes.
 pub fn ScriptHeap.save(self) -> List<u8> {
-  marks = @mark_observable(:full)
   var bytes = saves.start()
-  @roots.each_word(marks, word => bytes.put_le_i64(word))
-  @watches.each_word(marks, word => bytes.put_le_i64(word))
-
-  object_words = Int(marks.destination(marks.end)) - first_address
-  bytes.put_le_i64(object_words)
-  bytes.reserve_exact((object_words + 1) * word_bytes)  // The seal takes one word.
-  series.each_piece(@space.words, @space.weak, marks, :plain, piece => {
-    bytes.put_le64s(piece, word => word)
+  series.each_item(@roots, @watches, @space, @mark_observable(:full), :plain, item => {
+    match item {
+      :table_word(word) => bytes.put_le_i64(word)
+      :object_words(count) => {
+        bytes.put_le_i64(count)
+        bytes.reserve_exact((count + 1) * word_bytes)  // The seal takes one word.
+      }
+      :piece(words) => bytes.put_le64s(words, word => word)
+    }
   })
 
   saves.seal(edit bytes)

@@ -1,11 +1,16 @@
-// Turns the marked objects into the series of words that a checksum is taken of, and that a save
-// holds. That's what would be in memory after a collection, with each word in 64 bits.
+// Turns a heap into the series of words that a checksum is taken of, and that a save holds. That's
+// the roots, the watches and the objects as they would be after a full collection, with each word
+// in 64 bits. saves.stet describes the words. This is tested against tests/model.stet, and isn't
+// proved.
 //
 // A digest can only take one word after another, and that's most of a checksum's time. So other
-// cores get the words ready for it, a stretch at a time.
+// cores get the objects' words ready for it, a stretch at a time.
 import ./digest { scrambled }
-import ./layout { Address, Shape, is_wide, narrow_number }
+import ./layout { Address, Shape, first_address, is_wide, narrow_number }
 import ./marks { Marks, stretch_words }
+import ./roots { Roots }
+import ./space { Space }
+import ./watches { Watches }
 import ./weak { WeakLinks }
 import ./words { Words }
 
@@ -17,11 +22,37 @@ const weak_flag: u64 = 1
 
 const pieces_in_batch = 6
 
-// A digest takes its words scrambled.
+// A digest takes the objects' words scrambled.
 pub type Form = plain | scrambled
 
-// Calls `visit` with each piece of the series, in order. The marks have to cover the whole heap.
-pub fn each_piece(
+pub type Item =
+  // One word of the roots or the watches.
+  | table_word(Int)
+  // How many words the objects take. A save holds this, and a checksum leaves it out.
+  | object_words(Size)
+  // The next of those words.
+  | piece([u64])
+
+// Calls `visit` with each item of the series, in order. The marks are those of a full collection.
+//
+// An object is named by where that would put it, which is just the total size of the observable
+// objects that were born before it. Its real address and the garbage play no part.
+pub fn each_item(
+  roots: Roots,
+  watches: Watches,
+  space: Space,
+  marks: Marks,
+  form: Form,
+  visit: nonblocking fn(Item),
+) {
+  roots.each_word(marks, word => visit(:table_word(word)))
+  watches.each_word(marks, word => visit(:table_word(word)))
+  visit(:object_words(Int(marks.destination(marks.end)) - first_address))
+  each_piece(space.words, space.weak, marks, form, piece => visit(:piece(piece)))
+}
+
+// Calls `visit` with the marked words of each stretch, in order.
+fn each_piece(
   words: Words,
   weak: WeakLinks,
   marks: Marks,
@@ -104,7 +135,8 @@ inline fn Piece.add_run(edit self, words: Words, first_object: Int, from: Int, t
     if object >= 0 { run[object] = header_word(shape) }
 
     // Both branches list the same links. Nearly every object takes the first, which is there for
-    // speed: it's one vector write, with no loop whose length the processor has to guess.
+    // speed: it's one vector write, with no loop whose length the processor has to guess. Without
+    // it, objects of mixed shapes take a fifth longer.
     if object >= 0 and shape.links <= row_size and end <= run.size {
       edit row = links[link_count..link_count + row_size]
       for k in 0..row_size { row[k] = u16.wrap(@size + first_link) +% u16(k) }
