@@ -61,3 +61,35 @@ test "a long chain survives" {
   heap.collect()
   expect labels_after(edit heap, head) == List.filled_by(100_000, i => i + 1)
 }
+
+test "a young object survives if only an old one links to it" {
+  var heap = ScriptHeap.new(1000)
+  holder = labeled(edit heap, 0)
+  heap.collect()
+
+  // The link is set several times, and must still be moved only once.
+  is_weak = each(false, true)
+  for label in 1..=3 {
+    make_garbage(edit heap, 1)
+    target = labeled(edit heap, label)
+    heap.set_link(holder, 0, none)
+    if is_weak { heap.set_weak_link(holder, 0, target) } else { heap.set_link(holder, 0, target) }
+    heap.release(target)
+  }
+
+  heap.collect_young()
+  expect heap.used_bytes() == 48
+  expect labels_after(edit heap, holder) == [3]
+}
+
+test "an old object that has died keeps nothing from a full collection" {
+  var heap = ScriptHeap.new(1000)
+  holder = labeled(edit heap, 0)
+  heap.collect()
+  target = labeled(edit heap, 1)
+  heap.set_link(holder, 0, target)
+  heap.release(target)
+  heap.release(holder)
+  heap.collect()
+  expect heap.used_bytes() == 0
+}

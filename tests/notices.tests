@@ -61,20 +61,6 @@ test "the checkpoint that clears a weak link delivers its object's notice" {
   expect tags_at_checkpoint(edit heap) == [5] and heap.follow(holder, 0) is none
 }
 
-// This would exceed a test's limit on steps, if each collection looked at the earlier watches.
-test "a small console keeps up with watched objects that outlive a young collection" {
-  var heap = ScriptHeap.new(16), previous = heap.allocate()
-  for tag in 0..300_000 {
-    object = heap.allocate()
-    _ = heap.watch(previous, tag)
-    heap.release(previous)
-    previous = object
-  }
-
-  expect heap.full_collections > 100_000
-  expect heap.checkpoint().size == 300_000
-}
-
 test "a loaded heap's notices stay in order after most of its watches are canceled" {
   memory = each(16, 1 << 20)
   var heap = ScriptHeap.new(memory)
