@@ -85,13 +85,11 @@ fn check_messages() {
   }
 }
 
-// What a queue's first events are held across.
-type Start = checkpoint | collection | load
-
-// `length` events are held between one's being added and the next.
+// `length` events are held between one's being added and the next. The first ones are held across
+// the upset.
 data Queue {
   length: Size,
-  start: Start = :checkpoint,
+  upset: Upset = :checkpoint,
   frames: Int = 600,
   limit: Int = Int.max_value(),
   checkpoint_every: Int = Int.max_value(),
@@ -100,11 +98,7 @@ data Queue {
 fn run_queue(edit world: World, queue: Queue) {
   var events = List.filled_by(queue.length, _ => new_object(edit world.heap))
   for at in 1..queue.length { world.heap.set_link(events[at - 1], 0, events[at]) }
-  match queue.start {
-    :checkpoint => _ = world.heap.checkpoint()
-    :collection => world.heap.collect()
-    :load => world.heap = ScriptHeap.load(world.heap.save(), world.memory)
-  }
+  queue.upset.apply(edit world.heap, world.memory)
 
   var last = events[queue.length - 1]
   world.play(queue.frames, (edit heap, frame) => {
@@ -126,8 +120,8 @@ fn check_queue(memory: Int, most_full_collections: Int, queue: Queue) {
 
 fn check_queues() {
   for length in [1, 100] {
-    for start in Start.all {
-      for memory in [42_000_000, 40_010_000] { check_queue(memory, 5, Queue { length, start }) }
+    for upset in Upset.all {
+      for memory in [42_000_000, 40_010_000] { check_queue(memory, 5, Queue { length, upset }) }
     }
 
     check_queue(256_000_000, 5, Queue { length, limit: 50_000_000 })

@@ -1,4 +1,4 @@
-import lockstep { Root, ScriptHeap }
+import lockstep { Root, ScriptHeap, Watch }
 
 // Makes an object of three words, which has one link and has `label` as its number.
 pub fn labeled(edit heap: ScriptHeap, label: Int) -> Root {
@@ -22,6 +22,17 @@ pub fn labels_after(edit heap: ScriptHeap, start: Root) -> List<Int> {
 
 pub fn make_garbage(edit heap: ScriptHeap, objects: Int) {
   for _ in 0..objects { heap.release(labeled(edit heap, -1)) }
+}
+
+// Returns a radar, whose one link leads weakly to a released ship, and the watch on that ship. The
+// two objects take 32 bytes.
+pub fn radar_and_lost_ship(edit heap: ScriptHeap) -> (Root, Watch) {
+  (radar, ship) = (heap.allocate(links: 1), heap.allocate(numbers: 1))
+  heap.set_number(ship, 0, 100)
+  heap.set_weak_link(radar, 0, ship)
+  watch = heap.watch(ship, tag: 7)
+  heap.release(ship)
+  (radar, watch)
 }
 
 // A small heap whose save has every kind of word that the format does.

@@ -1,21 +1,11 @@
 import lockstep { Notice, OutOfMemory, Root, ScriptHeap }
 import ../lobby { Lobby }
-import ./helpers { labeled, labels_after, make_garbage }
+import ./helpers { labeled, labels_after, make_garbage, radar_and_lost_ship }
 
 // Returns the notices' tags, or none if there was no checkpoint.
 fn tags_over(edit heap: ScriptHeap, limit: Int) -> List<Int>? {
   notices = try heap.checkpoint_if_over(limit)
   notices.map(notice => notice.tag)
-}
-
-// Returns a radar, whose one link leads weakly to a released ship. The two take 32 bytes.
-fn radar_and_lost_ship(edit heap: ScriptHeap) -> Root {
-  (radar, ship) = (heap.allocate(links: 1), heap.allocate(numbers: 1))
-  heap.set_number(ship, 0, 100)
-  heap.set_weak_link(radar, 0, ship)
-  _ = heap.watch(ship, tag: 7)
-  heap.release(ship)
-  radar
 }
 
 test "exactly the limit isn't over it, and a checkpoint may have no notices" {
@@ -28,7 +18,7 @@ test "exactly the limit isn't over it, and a checkpoint may have no notices" {
 
 test "a dead object behind a weak link counts until its checkpoint" {
   var heap = ScriptHeap.new(64 * 1024)
-  radar = radar_and_lost_ship(edit heap)
+  (radar, _) = radar_and_lost_ship(edit heap)
   before = heap.checksum()
   expect tags_over(edit heap, 32) is none
   expect heap.checksum() == before
@@ -92,7 +82,7 @@ test "consoles of different sizes have their checkpoints in the same frames" {
 
 test "garbage doesn't count, whether it's young, old, watched or already freed" {
   var heap = ScriptHeap.new(each(104, 1 << 20))
-  radar = radar_and_lost_ship(edit heap)
+  (radar, _) = radar_and_lost_ship(edit heap)
   (holder, held) = (labeled(edit heap, 0), labeled(edit heap, 1))
   heap.set_link(holder, 0, held)
   _ = heap.watch(held, tag: 8)

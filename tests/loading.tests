@@ -1,17 +1,6 @@
 import lockstep { BadSave, Notice, OutOfMemory, Released, Root, ScriptHeap, Watch }
-import ./helpers { every_kind_of_word }
+import ./helpers { every_kind_of_word, radar_and_lost_ship }
 import ./model { sealed }
-
-// A radar has the only link to a watched ship, and it's weak.
-fn radar_scene() -> (ScriptHeap, Root, Watch) {
-  var heap = ScriptHeap.new(64 * 1024)
-  (radar, ship) = (heap.allocate(links: 1), heap.allocate(numbers: 1))
-  heap.set_number(ship, 0, 100)
-  heap.set_weak_link(radar, 0, ship)
-  watch = heap.watch(ship, tag: 7)
-  heap.release(ship)
-  (heap, radar, watch)
-}
 
 fn expect_ship_to_die(take heap: ScriptHeap, radar: Root, watch: Watch) {
   ship = heap.follow(radar, 0) else panic("the ship was lost")
@@ -22,7 +11,8 @@ fn expect_ship_to_die(take heap: ScriptHeap, radar: Root, watch: Watch) {
 }
 
 test "an object that only a weak link leads to is saved, and needs room" {
-  (heap, radar, watch) = radar_scene()
+  var heap = ScriptHeap.new(64 * 1024)
+  (radar, watch) = radar_and_lost_ship(edit heap)
   expect ScriptHeap.load(heap.save(), 31) fails OutOfMemory {}
   loaded = ScriptHeap.load(heap.save(), 32)
   expect loaded.checksum() == heap.checksum()
@@ -94,7 +84,9 @@ test "an empty heap saves and loads" {
 }
 
 test "a save that's cut short, added to or changed is bad, on a console of any size" {
-  (bytes, memory) = (radar_scene().0.save(), each(64 * 1024, 0))
+  var heap = ScriptHeap.new(64 * 1024)
+  _ = radar_and_lost_ship(edit heap)
+  (bytes, memory) = (heap.save(), each(64 * 1024, 0))
   for size in 0..bytes.size {
     expect ScriptHeap.load(bytes[..size], memory) fails BadSave {}
   }

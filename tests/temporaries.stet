@@ -21,6 +21,15 @@ pub type Use =
 // What a game may have after its first temporaries are made, and again later.
 pub type Upset = checkpoint | collection | load
 
+// A loaded heap gets these sizes.
+pub fn Upset.apply(self, edit heap: ScriptHeap, memory: Int, nursery: Int = default_nursery) {
+  match self {
+    :checkpoint => _ = heap.checkpoint()
+    :collection => heap.collect()
+    :load => heap = ScriptHeap.load(heap.save(), memory, nursery)
+  }
+}
+
 pub type FrameEnd = nothing | young_collection | limit
 
 pub data Plan {
@@ -104,11 +113,7 @@ pub fn full_collections_in(plan: Plan) -> List<Int> {
     }
 
     counts.push(game.heap.full_collections - before)
-    match plan.upsets.get(part) else break {
-      :checkpoint => _ = game.heap.checkpoint()
-      :collection => game.heap.collect()
-      :load => game.heap = ScriptHeap.load(game.heap.save(), memory, plan.nursery)
-    }
+    if plan.upsets.get(part) is some(upset) { upset.apply(edit game.heap, memory, plan.nursery) }
   }
 
   counts
