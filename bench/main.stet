@@ -3,6 +3,7 @@
 // exits with 1 if the consoles' checksums differ.
 import lockstep { Root, ScriptHeap }
 import random
+import ./times { ms }
 
 const frames = 1000
 const entity_bytes = 40  // An entity takes four words, and one in the world's table.
@@ -73,8 +74,6 @@ fn play_frame(edit heap: ScriptHeap, load: Load, recent: Root, objects: Int, edi
     }
   }
 }
-
-fn ms(time: Duration) -> Text { "{(time.float_seconds() * 1000.0).to_fixed(2)} ms" }
 
 fn time_save(heap: ScriptHeap, memory: Int) {
   start = Clock.monotonic()

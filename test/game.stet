@@ -1,7 +1,7 @@
 // Plays the benchmark's whole game on a tight and a roomy console, and then moves from one to the
 // other by a save. The outcome is written out, because a change to it would part old consoles from
 // new ones.
-import ../bench/game/game { Game, Outcome, Scale }
+import ../bench/game/game { Game, Outcome, Scale, frames }
 
 const expected = Outcome {
   checksums: 9855275386491751457,
@@ -18,12 +18,8 @@ const moving_frame = 1500
 
 fn play(memory: Int, moves_to: Int?) {
   var game = Game.new(memory, Scale {})
-  for frame in 1..=3600 {
-    game.make_temporaries()
-    game.visit_rivals()
-    game.replace_units()
-    game.checksum_if_due(frame)
-    game.checkpoint_if_due(frame)
+  for frame in 1..=frames {
+    game.play_frame(frame)
     if frame == moving_frame and moves_to is some(other) { game.move_to(other) }
   }
 

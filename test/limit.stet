@@ -7,20 +7,14 @@ const frames = 1800
 const roomy = 256_000_000
 const moving_frame = 700
 
-// Also returns the frames that had the limit's checkpoints.
+// With a limit, the game has none of its usual checkpoints. Also returns the frames that had the
+// limit's.
 fn play(scale: Scale, memory: Int, limit: Int?, moves_to: Int? = none) -> (Outcome, List<Int>) {
-  var game = Game.new(memory, scale), checkpoints = List<Int>()
+  checkpoint_every = if limit is none { scale.checkpoint_every } else { frames + 1 }
+  var game = Game.new(memory, Scale { ..scale, checkpoint_every }), checkpoints = List<Int>()
   for frame in 1..=frames {
-    game.make_temporaries()
-    game.visit_rivals()
-    game.replace_units()
-    game.checksum_if_due(frame)
-    if limit is some(bytes) {
-      if game.checkpoint_if_over(bytes) { checkpoints.push(frame) }
-    } else {
-      game.checkpoint_if_due(frame)
-    }
-
+    game.play_frame(frame)
+    if limit is some(bytes) and game.checkpoint_if_over(bytes) { checkpoints.push(frame) }
     if frame == moving_frame and moves_to is some(other) { game.move_to(other) }
   }
 

@@ -6,6 +6,9 @@ import random
 const gear_link = 0
 const rival_link = 1
 
+// A minute of play.
+pub const frames = 3600
+
 const kept_every = 20
 const frames_kept = 40
 
@@ -21,6 +24,9 @@ pub data Scale {
 
 // All that the game has seen, which has to be the same on every console.
 pub data Outcome { checksums: u64 = 0, notices: Int = 0, tags: Int = 0, hits: Int = 0 }
+
+// The parts of a frame, in order.
+pub type Phase = temporaries | visits | replacements | checksums | checkpoints
 
 // `world` is the table of units, and `effects` is a ring of the temporaries that are kept.
 pub type Game {
@@ -70,7 +76,22 @@ fn Game.choose_rival(edit self, place: Int) {
   @heap.release(unit)
 }
 
-pub fn Game.make_temporaries(edit self) {
+// Frames count from 1.
+pub fn Game.play_frame(edit self, frame: Int) {
+  for phase in Phase.all { @play_phase(phase, frame) }
+}
+
+pub fn Game.play_phase(edit self, phase: Phase, frame: Int) {
+  match phase {
+    :temporaries => @make_temporaries()
+    :visits => @visit_rivals()
+    :replacements => @replace_units()
+    :checksums => @checksum_if_due(frame)
+    :checkpoints => @checkpoint_if_due(frame)
+  }
+}
+
+fn Game.make_temporaries(edit self) {
   for n in 0..@scale.temporaries {
     effect = @heap.allocate(links: 1, numbers: 2)
     @heap.set_number(effect, 0, n)
@@ -83,7 +104,7 @@ pub fn Game.make_temporaries(edit self) {
   }
 }
 
-pub fn Game.visit_rivals(edit self) {
+fn Game.visit_rivals(edit self) {
   for _ in 0..@scale.visits {
     unit = @unit_at(@rng.below(@scale.units))
     if @heap.follow(unit, rival_link) is some(rival) {
@@ -97,7 +118,7 @@ pub fn Game.visit_rivals(edit self) {
   }
 }
 
-pub fn Game.replace_units(edit self) {
+fn Game.replace_units(edit self) {
   for _ in 0..@scale.replacements {
     place = @rng.below(@scale.units)
     @spawn(place)
@@ -105,12 +126,12 @@ pub fn Game.replace_units(edit self) {
   }
 }
 
-pub fn Game.checksum_if_due(edit self, frame: Int) {
+fn Game.checksum_if_due(edit self, frame: Int) {
   if frame % @scale.checksum_every != 0 { return }
   @outcome.checksums = @outcome.checksums.rotate_left(1) ^ @heap.checksum()
 }
 
-pub fn Game.checkpoint_if_due(edit self, frame: Int) {
+fn Game.checkpoint_if_due(edit self, frame: Int) {
   if frame % @scale.checkpoint_every != 0 { return }
   @receive(@heap.checkpoint())
 }

@@ -2,23 +2,17 @@
 // objects take 48.8 MB. It's played with its usual checkpoints too, and then with the limit's
 // alone.
 import lockstep { Limit }
-import ./game { Game, Scale }
+import ../times { ms }
+import ./game { Game, Scale, frames }
 
-const frames = 3600
 const megabyte = 1_000_000
-
-fn ms(time: Duration) -> Text { "{(time.float_seconds() * 1000.0).to_fixed(2)} ms" }
 
 fn play(memory: Int, limit: Limit?, checkpoint_every: Size) {
   start = Clock.monotonic()
   var game = Game.new(memory, Scale { checkpoint_every })
   var in_calls = 0s, slowest = 0s, checkpoints = 0
   for frame in 1..=frames {
-    game.make_temporaries()
-    game.visit_rivals()
-    game.replace_units()
-    game.checksum_if_due(frame)
-    game.checkpoint_if_due(frame)
+    game.play_frame(frame)
 
     bytes = limit else continue
     called = Clock.monotonic()

@@ -1,41 +1,29 @@
 // Times a minute of a large game on each console. The arguments are their heaps in MB, and are 60
 // and 256 if they're left out. What the game saw goes to standard output, and the times to the log.
-import ./game { Game, Scale }
+import ./game { Game, Phase, Scale, frames }
 
-const frames = 3600
+type Stopwatch { last: MonotonicTime }
 
-type Phase = world | temporaries | visits | replacements | checksums | checkpoints
-
-type Stopwatch { last: MonotonicTime, totals: List<Duration> }
-
-fn Stopwatch.new() -> Stopwatch {
-  Stopwatch { last: Clock.monotonic(), totals: Phase.all.map(_ => 0s) }
-}
-
-fn Stopwatch.end(edit self, phase: Phase) {
+// Returns the time since the last lap.
+fn Stopwatch.lap(edit self) -> Duration {
   now = Clock.monotonic()
-  @totals[Int(phase)] += now - @last
-  @last = now
+  now - replace(edit @last, now)
 }
 
 fn play(megabytes: Int) {
-  var stopwatch = Stopwatch.new(), game = Game.new(megabytes * 1_000_000, Scale {})
-  stopwatch.end(:world)
+  var stopwatch = Stopwatch { last: Clock.monotonic() }, totals = Phase.all.map(_ => 0s)
+  var game = Game.new(megabytes * 1_000_000, Scale {})
+  world = stopwatch.lap()
   for frame in 1..=frames {
-    game.make_temporaries()
-    stopwatch.end(:temporaries)
-    game.visit_rivals()
-    stopwatch.end(:visits)
-    game.replace_units()
-    stopwatch.end(:replacements)
-    game.checksum_if_due(frame)
-    stopwatch.end(:checksums)
-    game.checkpoint_if_due(frame)
-    stopwatch.end(:checkpoints)
+    for phase in Phase.all {
+      game.play_phase(phase, frame)
+      totals[Int(phase)] += stopwatch.lap()
+    }
   }
 
   Console.print("{game.outcome}")
-  times = Phase.all.map(phase => "{phase.name} {stopwatch.totals[Int(phase)].ms()}").join(", ")
+  phases = Phase.all.map(phase => "{phase.name} {totals[Int(phase)].ms()}").join(", ")
+  times = "world {world.ms()}, {phases}"
   Log.line("{megabytes} MB, in ms: {times}; {game.collections()}")
 }
 
