@@ -137,6 +137,32 @@ fn time_tangle(size: Size) {
   time_save(heap, size * 32)
 }
 
+// One table has weak links to dead units. A limit has to mark them all to find that it's passed,
+// where an ordinary checkpoint only looks at what's alive.
+fn heap_with_radar(size: Size) -> ScriptHeap {
+  var heap = ScriptHeap.new(2 * size * entity_bytes)
+  radar = heap.allocate(links: size)
+  for at in 0..size {
+    unit = heap.allocate(links: 1, numbers: 2)
+    heap.set_weak_link(radar, at, unit)
+    heap.release(unit)
+  }
+
+  heap
+}
+
+fn time_radar(size: Size) {
+  var plain = heap_with_radar(size), limited = heap_with_radar(size)
+  start = Clock.monotonic()
+  _ = plain.checkpoint()
+  middle = Clock.monotonic()
+  _ = limited.checkpoint_if_over(0)
+  at_limit = Clock.monotonic() - middle
+  Console.print(
+    "Clearing {size} weak links takes {ms(middle - start)}, or {ms(at_limit)} at a limit"
+  )
+}
+
 fn main() -> u8 {
   size = match Env.args() {
     [] => 1_000_000
@@ -148,6 +174,7 @@ fn main() -> u8 {
   }
 
   time_tangle(size)
+  time_radar(size)
   checksums = [5, 50, 1000].map(spare_percent => run_console(size, spare_percent))
   if checksums.all(checksum => checksum == checksums[0]) { return 0 }
   Log.line("the consoles disagree")
