@@ -21,12 +21,15 @@ None.
 - An object can have several watches. Each lasts until it's delivered or canceled, whatever becomes of the object that asked for it.
 - A heap's size is rounded down to whole 8-byte words, and has to be under 32 GiB. A heap can have 2^32 roots at once.
 - The collector's own tables have no limit. So four million watches between two checkpoints take about 100 MB, even beside a 64 KB heap.
+- The table of roots never shrinks, and each full collection and checksum reads all of it.
+- An object takes its full size in real memory once it has held a number that doesn't fit in 32 signed bits, or if it has 255 numbers or about 8 million links. Memory is taken in pages, so its neighbors may too.
 - A limit is any Int from 0 up, and holds for that call alone. Roots and watches count for nothing in it.
 - Survivors of any age stay young while they, and the links, roots and watches that lead to them, take under an eighth of both the nursery and the spare room. Over 64 KB, asking for young collections still makes them old.
 - With almost no spare room, each allocation can cost a full collection. So can each `checkpoint_if_over`, while the objects stay right at its limit.
 - The checksum depends on the order in which objects were born, and on how many roots and watches have been made. So it compares consoles that were given the same calls, and not two heaps that were built in different ways. It catches accidents, and wouldn't stop a cheat.
 - A copy of a heap is a snapshot, in which the roots and watches that the original had then work. Using a later one there, or one from an unrelated heap, isn't detected, and may reach another object or watch. So roll back your own state along with the heap. The same goes for a loaded save.
 - A save is no larger than the observable objects, plus 32 bytes for each waiting watch, 32 for each of the most roots ever held at once, and 256.
+- Saving and loading go by what's in use, and not by the heap's size. A loaded heap sets aside twice what its objects and its nursery need, and pauses for a few milliseconds to move when it outgrows that. Past 4 MB it sets aside its whole size, as `new` always does. In a heap under about 64 MB, that can take up to 2 ms more, and the process can hold the heap's size twice.
 - Bytes that are cut short, added to or changed are refused in time and memory that go with their length.
 - A save's hash only catches accidents. A forged one loads if it describes a sound heap, even one that no calls could have made, unless it counts over 2^62 roots or watches. Such a heap can pass that count as it plays, and joining from it then fails with `BadSave`, and changes nothing.
 - Numbers that `root_from` or `watch_from` accepts give a root that's held or released for good, or a watch that's waiting or finished for good. So made-up numbers can't start to work later.
