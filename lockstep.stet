@@ -288,6 +288,7 @@ pub fn ScriptHeap.checkpoint(edit self) -> List<Notice> {
 
   claim @ideal() == before.after_checkpoint()
   claim are_due(result, before.requests, before.alive())
+  claim @space.holds_just(before.alive())
 
   alive: ProofOnly<IdSet> = proof_only(before.alive())
   marks = @mark_alive()

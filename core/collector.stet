@@ -63,6 +63,7 @@ fn ScriptHeap.run_young_collection(edit self) {
 
 fn ScriptHeap.run_full_collection(edit self) {
   claim @ideal() == (old self).ideal() and @space.used_words() == @ideal().needed_words()
+  claim @space.holds_just(@ideal().observable())
 
   marks = @mark_observable(:full)
   proof survivors_are_kept(@space, marks, @ideal().observable())
