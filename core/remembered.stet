@@ -112,12 +112,7 @@ pub fn RememberedLinks.offer_to(self, edit tracer: Tracer, words: Words) {
   proved require every slot in @slots { tracer.graph.allows(words.low_at(slot)) }
   claim tracer.follows(old tracer) and every slot in @slots { tracer.has_found(words.low_at(slot)) }
 
-  for at, slot in @slots {
-    invariant tracer.follows(old tracer)
-    invariant every earlier in 0..at { tracer.has_found(words.low_at(@slots[earlier])) }
-
-    tracer.reach(words.low[slot])
-  }
+  for slot in @slots { tracer.reach(words.low[slot]) }
 }
 
 // For a young collection, in which the links stay and their targets move. Every link is read before
